@@ -1,0 +1,19 @@
+# Notes
+
+## Open questions about the spec
+- **How far is a change carried forward?** The spec says "through later versions". If the region was
+  corrected in March and changed again in June, carrying it all the way would replace today's true
+  region with an old one. So each attribute is carried until a later version changes that attribute.
+- **What if a change is dated on a version's first day?** A cut would leave a version with no days.
+  So that version is rewritten in place and keeps its key. If it's closed, that needs permission.
+- **What if a change gives the values that already hold?** The spec makes no exception, so it starts
+  a version like any other. That version stops an older correction from being carried past it.
+
+## Rules that must always hold
+1. A customer's versions never overlap, and leave no gaps from the first date to the open end.
+2. Every fact points to the version whose dates contain the fact's date.
+3. A surrogate key is never reused, even after a split.
+4. Without explicit permission, no closed version is ever changed.
+5. A refused call changes nothing.
+6. A correction never alters what was true before its date, and never undoes a later change.
+7. A loader that applies what's returned ends up with exactly the package's rows and facts.
