@@ -1,0 +1,25 @@
+import splitter { Dimension, Row, SurrogateKey }
+import time { Date }
+
+pub fn day(text: Str) -> Date { Date.parse("2026-{text}") else panic("{text} isn't a day") }
+
+pub fn key(number: Int) -> SurrogateKey { SurrogateKey(number) }
+
+pub fn version(number: Int, from: Str, to: Str?, region: Str, tier: Str = "basic") -> Row {
+  Row {
+    key: key(number),
+    natural_key: "ann",
+    valid_from: day(from),
+    valid_to: to.map(text => day(text)),
+    attributes: Map.of_pairs([("region", region), ("tier", tier)]),
+  }
+}
+
+// Ann's tier changed in April, and her region in July.
+pub fn ann_rows() -> List<Row> {
+  [
+    version(1, "01-01", "04-01", "East"),
+    version(2, "04-01", "07-01", "East", "gold"),
+    version(3, "07-01", none, "West", "gold"),
+  ]
+}

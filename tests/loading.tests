@@ -1,0 +1,48 @@
+import splitter { Dimension, Row }
+import ./helpers { ann_rows, key, version }
+
+fn load(rows: [Row]) -> Dimension { Dimension.load(rows, key(10)) }
+
+test "rows load in any order, and come back by date" {
+  bob = Row { ..version(4, "02-01", none, "North"), natural_key: "bob" }
+  ann = ann_rows()
+  dimension = load([ann[2], bob, ann[0], ann[1]])
+  expect dimension.versions_of("ann") == ann
+  expect dimension.versions_of("bob") == [bob]
+  expect dimension.versions_of("cy").is_empty()
+}
+
+test "a dimension can be empty" { expect load([]).next_key == key(10) }
+
+test "a gap is refused, even of one day" {
+  rows = [version(1, "01-01", "03-31", "East"), version(2, "04-01", none, "West")]
+  expect load(rows) fails :gap(key(1), key(2))
+}
+
+test "an overlap is refused" {
+  earlier = each(
+    version(1, "01-01", "04-02", "East"),
+    version(1, "01-01", none, "East"),
+    version(1, "04-01", "05-01", "East"),
+  )
+  expect load([earlier, version(2, "04-01", none, "West")]) fails :overlap(key(1), key(2))
+}
+
+test "a version has to cover a day" {
+  rows = [version(1, "04-01", each("04-01", "03-01"), "East"), version(2, "04-01", none, "West")]
+  expect load(rows) fails :covers_no_days(key(1))
+}
+
+test "the last version has to be open" {
+  expect load(ann_rows()[..2]) fails :no_open_version(key(2))
+}
+
+test "two versions can't share a key, even under different natural keys" {
+  bob = Row { ..version(2, "01-01", none, "North"), natural_key: "bob" }
+  expect load(ann_rows() + [bob]) fails :duplicate_key(key(2))
+}
+
+test "the next key has to be above every loaded key" {
+  expect Dimension.load(ann_rows(), key(3)) fails :key_not_below_next(key(3))
+  expect Dimension.load(ann_rows(), key(4)).next_key == key(4)
+}
