@@ -1,16 +1,32 @@
-// The versions of one natural key.
+// The versions of one natural key, and the facts that point to them.
 
-import idmap { Id, IdMap }
-import ./rows { BadRows, Row }
+import idmap { Groups, Id, IdMap }
+import time { Date }
+import ./rows { BadFact, BadRows, Fact, FactId, Row, SurrogateKey }
+
+// A fact without its key, which is found by following its link.
+type Event { id: FactId, date: Date }
 
 pub type History {
   versions: IdMap<Row>,
   // The versions from the earliest to the latest. A split moves a version's position, but not its
-  // id.
+  // id, so the links of later versions stay as they are.
   order: List<Id<Row>>,
+  events: IdMap<Event> = IdMap.new(),
+  links: Groups<Row, Event> = Groups.new(),
 }
   claim every id in @order { @versions.has(id) }
   claim is_unbroken(@order.map(id => @versions.at(id)))
+  claim @links.joins(@versions, @events)
+  // Every fact points to a version that covers its date.
+  claim every id: Id<Event> {
+    if @events.get(id) is some(event) {
+      @links.owner_of(id) is some(owner)
+        and @order.has(owner)
+        and @versions.get(owner) is some(row)
+        and row.covers(event.date)
+    }
+  }
 
 // Each version has at least one day and ends where the next begins, and only the last is open.
 pub spec fn is_unbroken(rows: [Row]) -> Bool {
@@ -57,3 +73,37 @@ fn check_unbroken(rows: [Row]) fails BadRows {
 
 // Returns the versions from the earliest to the latest.
 pub fn History.rows(self) -> List<Row> { @order.map(id => @versions.at(id)) }
+
+// Returns the facts in the order they were added.
+pub fn History.facts(self) -> List<Fact> {
+  @events.ids().map(id => {
+    owner = @links.owner_of(id) else panic("every fact is linked")
+    event = @events.at(id)
+    Fact { id: event.id, date: event.date, key: @versions.at(owner).key }
+  })
+}
+
+pub fn History.row_at(self, position: Size) -> read Row {
+  require position < @order.size
+
+  @versions.at(@order[position])
+}
+
+// Returns the position of the version that covers a date, or none if it's before the first.
+pub fn History.position_on(self, date: Date) -> Size? {
+  claim (result is none) == (date < @row_at(0).valid_from)
+  claim if result is some(position) { position < @order.size and @row_at(position).covers(date) }
+
+  begun = @order.partition_point(id => @versions.at(id).valid_from <= date)
+  if begun == 0 { none } else { begun - 1 }
+}
+
+pub fn History.key_on(self, date: Date) -> SurrogateKey? { @row_at(try @position_on(date)).key }
+
+pub fn History.add_fact(edit self, fact: Fact) fails BadFact {
+  position = @position_on(fact.date) else fail :outside_version(fact.id, fact.key)
+  if @row_at(position).key != fact.key { fail :outside_version(fact.id, fact.key) }
+
+  event = @events.add(Event { id: fact.id, date: fact.date })
+  @links.put(@order[position], event)
+}

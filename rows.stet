@@ -3,6 +3,7 @@
 import time { Date }
 
 pub type SurrogateKey = distinct Int
+pub type FactId = distinct Int
 
 // One version of a customer, a product or another member of a dimension.
 pub data Row {
@@ -16,6 +17,13 @@ pub data Row {
 }
 
 pub fn Row.is_closed(self) -> Bool { @valid_to is not none }
+
+pub fn Row.covers(self, date: Date) -> Bool {
+  @valid_from <= date and not (@valid_to is some(end) and end <= date)
+}
+
+// A sale or another event, and the version that it points to.
+pub data Fact { id: FactId, date: Date, key: SurrogateKey }
 
 // Why a warehouse's rows can't be loaded.
 pub type BadRows =
@@ -35,6 +43,22 @@ pub BadRows is Shown {
       :overlap(earlier, later) => "versions {earlier} and {later} overlap"
       :gap(earlier, later) => "version {earlier}'s valid_to is before version {later}'s valid_from"
       :no_open_version(last) => "version {last} is closed, and no version follows it"
+    }
+  }
+}
+
+// Why a fact can't be added.
+pub type BadFact =
+  | duplicate_id(FactId)
+  | unknown_key(FactId, SurrogateKey)
+  | outside_version(FactId, SurrogateKey)
+
+pub BadFact is Shown {
+  fn text(self) -> Text {
+    match self {
+      :duplicate_id(id) => "two facts have the id {id}"
+      :unknown_key(id, key) => "fact {id} points to version {key}, which isn't loaded"
+      :outside_version(id, key) => "fact {id} points to version {key}, which doesn't cover its date"
     }
   }
 }

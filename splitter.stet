@@ -2,15 +2,21 @@
 
 pub module
 
+import time { Date }
 import ./history { History }
 import ./rows
 
 pub type SurrogateKey = rows.SurrogateKey
+pub type FactId = rows.FactId
 pub type Row = rows.Row
+pub type Fact = rows.Fact
 pub type BadRows = rows.BadRows
+pub type BadFact = rows.BadFact
 
 pub type Dimension {
   histories: Map<Text, History>,
+  natural_keys: Map<SurrogateKey, Text>,
+  fact_ids: Set<FactId> = Set(),
   // The key that the next new version gets. Save it with the rows, for the next `load`.
   pub readonly next_key: SurrogateKey,
 }
@@ -18,10 +24,11 @@ pub type Dimension {
 // Takes all the versions of some natural keys, in any order. `next_key` has to be above every key
 // that the warehouse has ever used, including those of rows that were deleted or aren't loaded.
 pub fn Dimension.load(versions: [Row], next_key: SurrogateKey) -> Dimension fails BadRows {
-  var keys = Set<SurrogateKey>()
+  var natural_keys = Map<SurrogateKey, Text>()
   for row in versions {
     if row.key >= next_key { fail :key_not_below_next(row.key) }
-    if not keys.add(row.key) { fail :duplicate_key(row.key) }
+    if natural_keys.has(row.key) { fail :duplicate_key(row.key) }
+    natural_keys[row.key] = row.natural_key
   }
 
   var histories = Map<Text, History>()
@@ -29,11 +36,31 @@ pub fn Dimension.load(versions: [Row], next_key: SurrogateKey) -> Dimension fail
     histories[natural_key] = History.of(group)
   }
 
-  Dimension { histories, next_key }
+  Dimension { histories, natural_keys, next_key }
+}
+
+// Adds one of the warehouse's facts, so that later changes can reassign it. For a new fact, get its
+// key from `key_on`.
+pub fn Dimension.add_fact(edit self, fact: Fact) fails BadFact {
+  if @fact_ids.has(fact.id) { fail :duplicate_id(fact.id) }
+  natural_key = @natural_keys.get(fact.key) else fail :unknown_key(fact.id, fact.key)
+  @histories[natural_key].add_fact(fact)
+  _ = @fact_ids.add(fact.id)
+}
+
+// Returns the key of the version that covers a date, if there is one.
+pub fn Dimension.key_on(self, natural_key: Str, date: Date) -> SurrogateKey? {
+  (try @histories.get(natural_key)).key_on(date)
 }
 
 // Returns a natural key's versions from the earliest to the latest. An unknown key has none.
 pub fn Dimension.versions_of(self, natural_key: Str) -> List<Row> {
   history = @histories.get(natural_key) else return []
   history.rows()
+}
+
+// Returns the facts that point to a natural key's versions, in the order they were added.
+pub fn Dimension.facts_of(self, natural_key: Str) -> List<Fact> {
+  history = @histories.get(natural_key) else return []
+  history.facts()
 }

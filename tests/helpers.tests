@@ -1,4 +1,4 @@
-import splitter { Dimension, Row, SurrogateKey }
+import splitter { Dimension, Fact, FactId, Row, SurrogateKey }
 import time { Date }
 
 pub fn day(text: Str) -> Date { Date.parse("2026-{text}") else panic("{text} isn't a day") }
@@ -22,4 +22,15 @@ pub fn ann_rows() -> List<Row> {
     version(2, "04-01", "07-01", "East", "gold"),
     version(3, "07-01", none, "West", "gold"),
   ]
+}
+
+pub fn fact(id: Int, date: Str, number: Int) -> Fact {
+  Fact { id: FactId(id), date: day(date), key: key(number) }
+}
+
+// Ann's rows with some facts. The next key is 10.
+pub fn ann(facts: [Fact] = []) -> Dimension {
+  var dimension = Dimension.load(ann_rows(), key(10))
+  for each_fact in facts { dimension.add_fact(each_fact) }
+  dimension
 }
