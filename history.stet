@@ -2,7 +2,7 @@
 
 import idmap { Groups, Id, IdMap }
 import time { Date }
-import ./rows { BadFact, BadRows, Fact, FactId, Row, SurrogateKey }
+import ./rows { BadFact, BadRows, Change, Fact, FactId, Outcome, Reassignment, Row, SurrogateKey }
 
 // A fact without its key, which is found by following its link.
 type Event { id: FactId, date: Date }
@@ -16,6 +16,9 @@ pub type History {
   links: Groups<Row, Event> = Groups.new(),
 }
   claim every id in @order { @versions.has(id) }
+  claim every j in 0..@order.size {
+    every i in 0..j { @order[i] != @order[j] }
+  }
   claim is_unbroken(@order.map(id => @versions.at(id)))
   claim @links.joins(@versions, @events)
   // Every fact points to a version that covers its date.
@@ -106,4 +109,51 @@ pub fn History.add_fact(edit self, fact: Fact) fails BadFact {
 
   event = @events.add(Event { id: fact.id, date: fact.date })
   @links.put(@order[position], event)
+}
+
+// Applies a change to the version at `position`. If that has to be cut, its later part gets
+// `new_key`.
+pub fn History.apply(edit self, position: Size, change: Change, new_key: SurrogateKey) -> Outcome {
+  require position < @order.size and @row_at(position).covers(change.date)
+
+  if @row_at(position).valid_from == change.date {
+    @set_values(position, change.values)
+    return Outcome { rewritten: [@row_at(position)] }
+  }
+
+  reassigned = @cut(position, change.date, new_key)
+  @set_values(position + 1, change.values)
+  Outcome { rewritten: [@row_at(position)], new_rows: [@row_at(position + 1)], reassigned }
+}
+
+// Ends a version at `date`, and gives the rest of its days and their facts to a copy of it.
+fn History.cut(edit self, position: Size, date: Date, new_key: SurrogateKey) -> List<Reassignment> {
+  require position < @order.size
+  require @row_at(position).covers(date) and @row_at(position).valid_from < date
+
+  earlier = @order[position]
+  old_key = @versions.at(earlier).key
+  later = @versions.add(Row { ..@versions.at(earlier), key: new_key, valid_from: date })
+  @versions.at(earlier).valid_to = date
+  @order.insert(position + 1, later)
+
+  moving = @links.members_of(earlier).filter(event => @events.at(event).date >= date)
+  for at, event in moving {
+    invariant @links.joins(@versions, @events)
+    invariant every id: Id<Event> {
+      @links.owner_of(id)
+        == if moving[..at].has(id) { some(later) } else { (old @links).owner_of(id) }
+    }
+
+    @links.put(later, event)
+  }
+
+  moving.map(event => Reassignment { fact: @events.at(event).id, from: old_key, to: new_key })
+}
+
+fn History.set_values(edit self, position: Size, values: Map<Text, Text?>) {
+  require position < @order.size
+
+  edit row = @versions.at(@order[position])
+  for name, value in values { row.set(name, value) }
 }

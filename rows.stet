@@ -22,8 +22,45 @@ pub fn Row.covers(self, date: Date) -> Bool {
   @valid_from <= date and not (@valid_to is some(end) and end <= date)
 }
 
+pub fn Row.set(edit self, name: Str, value: Text?) {
+  if value is some(text) { @attributes[name] = text } else { @attributes.swap_remove(name) }
+}
+
 // A sale or another event, and the version that it points to.
 pub data Fact { id: FactId, date: Date, key: SurrogateKey }
+
+// The values that some attributes took on a date. A value of none makes its attribute NULL.
+pub data Change { natural_key: Text, date: Date, values: Map<Text, Text?> }
+
+pub data Reassignment { fact: FactId, from: SurrogateKey, to: SurrogateKey }
+
+// What a loader has to write for one change, in one transaction.
+pub data Outcome {
+  // Versions that keep their keys, with all their columns as they now are, in date order.
+  rewritten: List<Row> = [],
+  new_rows: List<Row> = [],
+  reassigned: List<Reassignment> = [],
+}
+
+// Why a change wasn't applied.
+pub type Refusal =
+  | inside_closed_version(SurrogateKey)
+  | before_first_version(first_day: Date)
+  | unknown_natural_key
+  | no_values
+  | out_of_keys
+
+pub Refusal is Shown {
+  fn text(self) -> Text {
+    match self {
+      :inside_closed_version(key) => "the change is dated inside version {key}, which is closed"
+      :before_first_version(first_day) => "the change is dated before the first day, {first_day}"
+      :unknown_natural_key => "no version has the change's natural key"
+      :no_values => "the change names no attribute"
+      :out_of_keys => "there are no surrogate keys left"
+    }
+  }
+}
 
 // Why a warehouse's rows can't be loaded.
 pub type BadRows =

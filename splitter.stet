@@ -10,6 +10,10 @@ pub type SurrogateKey = rows.SurrogateKey
 pub type FactId = rows.FactId
 pub type Row = rows.Row
 pub type Fact = rows.Fact
+pub type Change = rows.Change
+pub type Outcome = rows.Outcome
+pub type Reassignment = rows.Reassignment
+pub type Refusal = rows.Refusal
 pub type BadRows = rows.BadRows
 pub type BadFact = rows.BadFact
 
@@ -47,6 +51,28 @@ pub fn Dimension.add_fact(edit self, fact: Fact) fails BadFact {
   @histories[natural_key].add_fact(fact)
   _ = @fact_ids.add(fact.id)
 }
+
+// Applies a change that's dated in the open version, by closing that version and starting a new
+// one. A change that's dated on the open version's first day rewrites it instead.
+pub fn Dimension.apply(edit self, change: Change) -> Outcome fails Refusal {
+  if change.values.is_empty() { fail :no_values }
+  edit history = @histories.get(change.natural_key) else fail :unknown_natural_key
+  position =
+    history.position_on(change.date) else fail :before_first_version(history.row_at(0).valid_from)
+
+  row = history.row_at(position)
+  if row.is_closed() { fail :inside_closed_version(row.key) }
+
+  new_key = @next_key
+  if row.valid_from < change.date {
+    @next_key = key_after(new_key) else fail :out_of_keys
+    @natural_keys[new_key] = change.natural_key
+  }
+
+  history.apply(position, change, new_key)
+}
+
+fn key_after(key: SurrogateKey) -> SurrogateKey? { SurrogateKey(try Int(key).checked_add(1)) }
 
 // Returns the key of the version that covers a date, if there is one.
 pub fn Dimension.key_on(self, natural_key: Str, date: Date) -> SurrogateKey? {

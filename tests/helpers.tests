@@ -1,4 +1,4 @@
-import splitter { Dimension, Fact, FactId, Row, SurrogateKey }
+import splitter { Change, Dimension, Fact, FactId, Reassignment, Row, SurrogateKey }
 import time { Date }
 
 pub fn day(text: Str) -> Date { Date.parse("2026-{text}") else panic("{text} isn't a day") }
@@ -33,4 +33,12 @@ pub fn ann(facts: [Fact] = []) -> Dimension {
   var dimension = Dimension.load(ann_rows(), key(10))
   for each_fact in facts { dimension.add_fact(each_fact) }
   dimension
+}
+
+pub fn change(date: Str, name: Str, value: Str?) -> Change {
+  Change { natural_key: "ann", date: day(date), values: Map.of_pairs([(name, value)]) }
+}
+
+pub fn moved(id: Int, from: Int, to: Int) -> Reassignment {
+  Reassignment { fact: FactId(id), from: key(from), to: key(to) }
 }
