@@ -111,33 +111,64 @@ pub fn History.add_fact(edit self, fact: Fact) fails BadFact {
   @links.put(@order[position], event)
 }
 
-// Applies a change to the version at `position`. If that has to be cut, its later part gets
-// `new_key`.
+// Applies a change to the version at `position` and those after it. If that version has to be cut,
+// its later part gets `new_key`.
 pub fn History.apply(edit self, position: Size, change: Change, new_key: SurrogateKey) -> Outcome {
   require position < @order.size and @row_at(position).covers(change.date)
 
-  if @row_at(position).valid_from == change.date {
-    @set_values(position, change.values)
-    return Outcome { rewritten: [@row_at(position)] }
+  // This comes first, since it compares the later versions with this one's old values.
+  carried = @carry_forward(position, change.values)
+  row = @row_at(position)
+  if row.valid_from == change.date {
+    @revise(position, row.with_values(change.values))
+    return Outcome { rewritten: [@row_at(position)] + carried }
   }
 
-  reassigned = @cut(position, change.date, new_key)
-  @set_values(position + 1, change.values)
-  Outcome { rewritten: [@row_at(position)], new_rows: [@row_at(position + 1)], reassigned }
+  later_part = Row { ..row, key: new_key, valid_from: change.date }.with_values(change.values)
+  reassigned = @cut(position, later_part)
+  Outcome { rewritten: [@row_at(position)] + carried, new_rows: [later_part], reassigned }
 }
 
-// Ends a version at `date`, and gives the rest of its days and their facts to a copy of it.
-fn History.cut(edit self, position: Size, date: Date, new_key: SurrogateKey) -> List<Reassignment> {
+// Gives each value to the versions after `position`, up to the first that changes that attribute
+// itself. Returns the versions that it altered.
+fn History.carry_forward(edit self, position: Size, values: Map<Text, Text?>) -> List<Row> {
   require position < @order.size
-  require @row_at(position).covers(date) and @row_at(position).valid_from < date
+
+  origin = copy @row_at(position)
+  var carried = copy values, altered = List<Row>()
+  for later in position + 1..@order.size {
+    row = @row_at(later)
+    carried.retain((name, _) => row.attributes.get(name) == origin.attributes.get(name))
+    if carried.is_empty() { break }
+
+    revised = row.with_values(carried)
+    if revised != row {
+      @revise(later, revised)
+      altered.push(revised)
+    }
+  }
+
+  altered
+}
+
+fn History.revise(edit self, position: Size, take revised: Row) {
+  require position < @order.size and revised.has_place_of(@row_at(position))
+
+  @versions.at(@order[position]) = revised
+}
+
+// Ends a version where `later_part` begins, and moves the facts from that day onward.
+fn History.cut(edit self, position: Size, later_part: Row) -> List<Reassignment> {
+  require position < @order.size and @row_at(position).covers(later_part.valid_from)
+  require @row_at(position).valid_from < later_part.valid_from
+  require @row_at(position).valid_to == later_part.valid_to
 
   earlier = @order[position]
-  old_key = @versions.at(earlier).key
-  later = @versions.add(Row { ..@versions.at(earlier), key: new_key, valid_from: date })
-  @versions.at(earlier).valid_to = date
+  later = @versions.add(later_part)
+  @versions.at(earlier).valid_to = later_part.valid_from
   @order.insert(position + 1, later)
 
-  moving = @links.members_of(earlier).filter(event => @events.at(event).date >= date)
+  moving = @links.members_of(earlier).filter(id => @events.at(id).date >= later_part.valid_from)
   for at, event in moving {
     invariant @links.joins(@versions, @events)
     invariant every id: Id<Event> {
@@ -148,12 +179,6 @@ fn History.cut(edit self, position: Size, date: Date, new_key: SurrogateKey) -> 
     @links.put(later, event)
   }
 
-  moving.map(event => Reassignment { fact: @events.at(event).id, from: old_key, to: new_key })
-}
-
-fn History.set_values(edit self, position: Size, values: Map<Text, Text?>) {
-  require position < @order.size
-
-  edit row = @versions.at(@order[position])
-  for name, value in values { row.set(name, value) }
+  from = @versions.at(earlier).key
+  moving.map(id => Reassignment { fact: @events.at(id).id, from, to: later_part.key })
 }

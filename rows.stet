@@ -22,8 +22,23 @@ pub fn Row.covers(self, date: Date) -> Bool {
   @valid_from <= date and not (@valid_to is some(end) and end <= date)
 }
 
-pub fn Row.set(edit self, name: Str, value: Text?) {
-  if value is some(text) { @attributes[name] = text } else { @attributes.swap_remove(name) }
+// Returns true if two rows are the same version with the same dates, whatever their attributes.
+pub fn Row.has_place_of(self, other: Row) -> Bool {
+  @key == other.key
+    and @natural_key == other.natural_key
+    and @valid_from == other.valid_from
+    and @valid_to == other.valid_to
+}
+
+pub fn Row.with_values(self, values: Map<Text, Text?>) -> Row {
+  claim result.has_place_of(self)
+
+  var attributes = copy @attributes
+  for name, value in values {
+    if value is some(text) { attributes[name] = text } else { attributes.swap_remove(name) }
+  }
+
+  Row { ..self, attributes }
 }
 
 // A sale or another event, and the version that it points to.

@@ -55,13 +55,26 @@ pub fn Dimension.add_fact(edit self, fact: Fact) fails BadFact {
 // Applies a change that's dated in the open version, by closing that version and starting a new
 // one. A change that's dated on the open version's first day rewrites it instead.
 pub fn Dimension.apply(edit self, change: Change) -> Outcome fails Refusal {
+  @apply_change(change, may_split: false)
+}
+
+// Like `apply`, but also accepts a change that's dated inside a closed version. It cuts that
+// version at the date, and carries each value forward until a later version changes that attribute.
+pub restricted fn Dimension.apply_splitting_closed(edit self, change: Change) -> Outcome
+    fails Refusal {
+  weakens "Closed versions are rewritten and their facts are moved, so past reports can change."
+
+  @apply_change(change, may_split: true)
+}
+
+fn Dimension.apply_change(edit self, change: Change, may_split: Bool) -> Outcome fails Refusal {
   if change.values.is_empty() { fail :no_values }
   edit history = @histories.get(change.natural_key) else fail :unknown_natural_key
   position =
     history.position_on(change.date) else fail :before_first_version(history.row_at(0).valid_from)
 
   row = history.row_at(position)
-  if row.is_closed() { fail :inside_closed_version(row.key) }
+  if row.is_closed() and not may_split { fail :inside_closed_version(row.key) }
 
   new_key = @next_key
   if row.valid_from < change.date {
