@@ -124,7 +124,8 @@ pub fn History.apply(edit self, position: Size, change: Change, new_key: Surroga
     return Outcome { rewritten: [@row_at(position)] + carried }
   }
 
-  later_part = Row { ..row, key: new_key, valid_from: change.date }.with_values(change.values)
+  later_part =
+    Row { ..row, key: new_key, valid_from: change.date, changed: Set() }.with_values(change.values)
   reassigned = @cut(position, later_part)
   Outcome { rewritten: [@row_at(position)] + carried, new_rows: [later_part], reassigned }
 }
@@ -137,11 +138,11 @@ fn History.carry_forward(edit self, position: Size, values: Map<Text, Text?>) ->
   origin = copy @row_at(position)
   var carried = copy values, altered = List<Row>()
   for later in position + 1..@order.size {
-    row = @row_at(later)
-    carried.retain((name, _) => row.attributes.get(name) == origin.attributes.get(name))
     if carried.is_empty() { break }
 
-    revised = row.with_values(carried)
+    row = @row_at(later)
+    revised = row.with_carried(carried, origin)
+    carried.retain((name, _) => not row.changes(name, origin))
     if revised != row {
       @revise(later, revised)
       altered.push(revised)

@@ -14,6 +14,9 @@ pub data Row {
   valid_to: Date? = none,
   // An attribute that's NULL is left out.
   attributes: Map<Text, Text>,
+  // Attributes that a change named on `valid_from`, which no older change is carried past. One that
+  // differs from the previous version's counts too, so this matters only where the two are equal.
+  changed: Set<Text> = Set(),
 }
 
 pub fn Row.is_closed(self) -> Bool { @valid_to is not none }
@@ -30,15 +33,43 @@ pub fn Row.has_place_of(self, other: Row) -> Bool {
     and @valid_to == other.valid_to
 }
 
+// Returns the row as a change on its first day leaves it.
 pub fn Row.with_values(self, values: Map<Text, Text?>) -> Row {
   claim result.has_place_of(self)
 
-  var attributes = copy @attributes
+  var row = copy self
   for name, value in values {
-    if value is some(text) { attributes[name] = text } else { attributes.swap_remove(name) }
+    row.set(name, value)
+    _ = row.changed.add(name)
   }
 
-  Row { ..self, attributes }
+  row
+}
+
+// Returns true if this version changes an attribute, which until then had its value in `origin`.
+pub fn Row.changes(self, name: Str, origin: Row) -> Bool {
+  @changed.has(name) or @attributes.get(name) != origin.attributes.get(name)
+}
+
+// Returns the row as it is once the values of a change to `origin` have been carried up to it.
+pub fn Row.with_carried(self, values: Map<Text, Text?>, origin: Row) -> Row {
+  claim result.has_place_of(self)
+
+  var row = copy self
+  for name, value in values {
+    if not @changes(name, origin) {
+      row.set(name, value)
+    } else if @attributes.get(name) == value {
+      // The previous version now has the same value, so nothing else would show this one's change.
+      _ = row.changed.add(name)
+    }
+  }
+
+  row
+}
+
+fn Row.set(edit self, name: Str, value: Text?) {
+  if value is some(text) { @attributes[name] = text } else { @attributes.swap_remove(name) }
 }
 
 // A sale or another event, and the version that it points to.

@@ -15,6 +15,8 @@ pub fn version(number: Int, from: Str, to: Str?, region: Str, tier: Str = "basic
   }
 }
 
+pub fn changing(row: Row, names: List<Text>) -> Row { Row { ..row, changed: Set.of(names) } }
+
 // Ann's tier changed in April, and her region in July.
 pub fn ann_rows() -> List<Row> {
   [

@@ -1,10 +1,10 @@
 import splitter { Change, Dimension, Outcome }
-import ./helpers { ann, ann_rows, change, day, fact, key, moved, version }
+import ./helpers { ann, ann_rows, change, changing, day, fact, key, moved, version }
 
 test "a change closes the open version and starts a new one" {
   var dimension = ann()
   closed = version(3, "07-01", "09-01", "West", "gold")
-  opened = version(10, "09-01", none, "South", "gold")
+  opened = changing(version(10, "09-01", none, "South", "gold"), ["region"])
   outcome = dimension.apply(change("09-01", "region", "South"))
   expect outcome == Outcome { rewritten: [closed], new_rows: [opened] }
   expect dimension.versions_of("ann") == ann_rows()[..2] + [closed, opened]
@@ -24,7 +24,8 @@ test "facts from the change's date onward move to the new version" {
 test "a change on the open version's first day rewrites it, and takes no key" {
   var dimension = ann([fact(1, "07-01", 3)])
   outcome = dimension.apply(change("07-01", "region", "South"))
-  expect outcome == Outcome { rewritten: [version(3, "07-01", none, "South", "gold")] }
+  rewritten = changing(version(3, "07-01", none, "South", "gold"), ["region"])
+  expect outcome == Outcome { rewritten: [rewritten] }
   expect dimension.next_key == key(10)
 }
 

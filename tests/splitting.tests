@@ -1,10 +1,10 @@
-import splitter { Change, Outcome }
-import ./helpers { ann, ann_rows, change, day, fact, key, moved, version }
+import splitter { Change, Dimension, Outcome }
+import ./helpers { ann, ann_rows, change, changing, day, fact, key, moved, version }
 
 test "a late change cuts its version, and is carried up to the next change of that attribute" {
   var dimension = ann()
   earlier_part = version(1, "01-01", "03-10", "East")
-  later_part = version(10, "03-10", "04-01", "North")
+  later_part = changing(version(10, "03-10", "04-01", "North"), ["region"])
   carried = version(2, "04-01", "07-01", "North", "gold")
   outcome = dimension.apply_splitting_closed(change("03-10", "region", "North"))
   expect outcome == Outcome { rewritten: [earlier_part, carried], new_rows: [later_part] }
@@ -24,7 +24,7 @@ test "each attribute is carried as far as its own next change" {
   values = Map<Text, Text?>.of_pairs([("region", "North"), ("tier", "silver")])
   _ = dimension.apply_splitting_closed(Change { natural_key: "ann", date: day("03-10"), values })
   expect dimension.versions_of("ann")[1..] == [
-    version(10, "03-10", "04-01", "North", "silver"),
+    changing(version(10, "03-10", "04-01", "North", "silver"), ["region", "tier"]),
     version(2, "04-01", "07-01", "North", "gold"),
     version(3, "07-01", none, "West", "gold"),
   ]
@@ -51,7 +51,10 @@ test "only the cut version's facts from the cut onward change keys" {
 
 test "a change on a closed version's first day rewrites it, and cuts nothing" {
   var dimension = ann([fact(1, "01-01", 1)])
-  rewritten = [version(1, "01-01", "04-01", "North"), version(2, "04-01", "07-01", "North", "gold")]
+  rewritten = [
+    changing(version(1, "01-01", "04-01", "North"), ["region"]),
+    version(2, "04-01", "07-01", "North", "gold"),
+  ]
   outcome = dimension.apply_splitting_closed(change("01-01", "region", "North"))
   expect outcome == Outcome { rewritten }
   expect dimension.next_key == key(10)
@@ -61,4 +64,32 @@ test "permission makes no difference to a change in the open version" {
   var strict = ann([fact(1, "10-01", 3)]), permitted = ann([fact(1, "10-01", 3)])
   current = change(each("07-01", "09-01"), "region", "South")
   expect permitted.apply_splitting_closed(current) == strict.apply(current)
+}
+
+test "a later change still holds once a correction has given the same value before it" {
+  var dimension = ann()
+  outcome = dimension.apply_splitting_closed(change("05-01", "region", "West"))
+  expect outcome.rewritten.last() == changing(ann_rows()[2], ["region"])
+
+  // The rows alone say that July's change was a real one.
+  var reloaded = Dimension.load(dimension.versions_of("ann"), dimension.next_key)
+  _ = reloaded.apply_splitting_closed(change("06-01", "region", "North"))
+  regions = reloaded.versions_of("ann").map(row => row.attributes["region"])
+  expect regions == ["East", "East", "West", "North", "West"]
+}
+
+test "a change that restates a value starts a version, which stops an older correction" {
+  var dimension = ann()
+  expect dimension.apply(change("09-01", "region", "West")).new_rows.size == 1
+  _ = dimension.apply_splitting_closed(change("08-01", "region", "North"))
+  expect dimension.versions_of("ann")[4].attributes["region"] == "West"
+}
+
+test "applying a change again leaves everything as it was" {
+  var dimension = ann([fact(1, "03-20", 1)])
+  late = change("03-10", "region", "North")
+  _ = dimension.apply_splitting_closed(late)
+  once = dimension.versions_of("ann")
+  expect dimension.apply_splitting_closed(late) == Outcome { rewritten: [once[1]] }
+  expect dimension.versions_of("ann") == once and dimension.next_key == key(11)
 }
