@@ -38,6 +38,14 @@ pub spec fn is_unbroken(rows: [Row]) -> Bool {
   }
 }
 
+pub fn History.new(first: Row) -> History {
+  require not first.is_closed()
+
+  var versions = IdMap<Row>.new()
+  id = versions.add(first)
+  History { versions, order: [id] }
+}
+
 // Takes the rows of one natural key, in any order.
 pub fn History.of(take rows: List<Row>) -> History fails BadRows {
   require rows.size > 0

@@ -88,11 +88,12 @@ pub data Outcome {
   reassigned: List<Reassignment> = [],
 }
 
-// Why a change wasn't applied.
+// Why a change wasn't applied, or a member wasn't added.
 pub type Refusal =
   | inside_closed_version(SurrogateKey)
   | before_first_version(first_day: Date)
   | unknown_natural_key
+  | natural_key_exists
   | no_values
   | out_of_keys
 
@@ -102,6 +103,7 @@ pub Refusal is Shown {
       :inside_closed_version(key) => "the change is dated inside version {key}, which is closed"
       :before_first_version(first_day) => "the change is dated before the first day, {first_day}"
       :unknown_natural_key => "no version has the change's natural key"
+      :natural_key_exists => "the natural key already has versions"
       :no_values => "the change names no attribute"
       :out_of_keys => "there are no surrogate keys left"
     }

@@ -43,6 +43,23 @@ pub fn Dimension.load(versions: [Row], next_key: SurrogateKey) -> Dimension fail
   Dimension { histories, natural_keys, next_key }
 }
 
+// Starts the history of a new customer or product, and returns its first version.
+pub fn Dimension.add_member(
+  edit self,
+  natural_key: Str,
+  date: Date,
+  attributes: Map<Text, Text>,
+) -> Row fails Refusal {
+  if @histories.has(natural_key) { fail :natural_key_exists }
+
+  key = @next_key
+  @next_key = key_after(key) else fail :out_of_keys
+  @natural_keys[key] = natural_key
+  first = Row { key, natural_key, valid_from: date, attributes }
+  @histories[natural_key] = History.new(first)
+  first
+}
+
 // Adds one of the warehouse's facts, so that later changes can reassign it. For a new fact, get its
 // key from `key_on`.
 pub fn Dimension.add_fact(edit self, fact: Fact) fails BadFact {

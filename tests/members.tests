@@ -1,0 +1,26 @@
+import splitter { Change, Dimension, Row }
+import ./helpers { ann, ann_rows, change, day, fact, key, moved, version }
+
+test "a new member gets the next key, and then takes facts and changes" {
+  var dimension = ann()
+  bob = Row { ..version(10, "02-01", none, "North"), natural_key: "bob" }
+  expect dimension.add_member("bob", day("02-01"), bob.attributes) == bob
+  expect dimension.versions_of("bob") == [bob]
+
+  dimension.add_fact(fact(1, "06-01", 10))
+  outcome = dimension.apply(Change { ..change("05-01", "region", "South"), natural_key: "bob" })
+  expect outcome.reassigned == [moved(1, 10, 11)]
+  expect dimension.versions_of("ann") == ann_rows()
+}
+
+test "a member can't be added over one that has versions" {
+  var dimension = ann()
+  expect dimension.add_member("ann", day("09-01"), Map()) fails :natural_key_exists
+  expect dimension.versions_of("ann") == ann_rows() and dimension.next_key == key(10)
+}
+
+test "a member can't be added once the keys have run out" {
+  var dimension = Dimension.load([], key(Int.max_value()))
+  expect dimension.add_member("bob", day("02-01"), Map()) fails :out_of_keys
+  expect dimension.versions_of("bob").is_empty()
+}
