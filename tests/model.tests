@@ -1,0 +1,158 @@
+// Compares a Dimension with a model that only keeps a log of the changes, and with a warehouse that
+// only sees what the package returns.
+
+import splitter { Change, Dimension, Fact, FactId, Outcome, Row, SurrogateKey }
+import time { Date }
+import ./helpers { ann_rows, change, day, key }
+
+// There are few of each, so that steps often meet. Every date is the first of a month.
+type Member = ann | bob
+type Month = Int where 1 <= it <= 9
+type Value = untouched | null | east | west
+
+type Step =
+  | change(Member, Month, region: Value, tier: Value, may_split: Bool)
+  | sale(Member, Month)
+  | add_bob(Month)
+  | reload
+
+fn first_of(month: Month) -> Date { day("{month.zero_pad(2)}-01") }
+
+fn values_of(region: Value, tier: Value) -> Map<Text, Text?> {
+  var values = Map<Text, Text?>()
+  for (name, value) in [("region", region), ("tier", tier)] {
+    match value {
+      :untouched => {}
+      :null => values[name] = none
+      :east => values[name] = "East"
+      :west => values[name] = "West"
+    }
+  }
+
+  values
+}
+
+// The accepted changes, in the order they arrived.
+type Model { log: List<Change> }
+
+// A version begins on each date that has a change.
+fn Model.first_days(self, natural_key: Str) -> List<Date> {
+  var days =
+    @log.filter(entry => entry.natural_key == natural_key).map(entry => entry.date).sorted()
+  days.dedup()
+  days
+}
+
+// Replays the changes as if each had arrived on time.
+fn Model.attributes_on(self, natural_key: Str, date: Date) -> Map<Text, Text> {
+  var attributes = Map<Text, Text>()
+  for entry in @log.sorted_by(each_entry => each_entry.date) {
+    if entry.natural_key != natural_key or entry.date > date { continue }
+    for name, value in entry.values {
+      if value is some(text) { attributes[name] = text } else { attributes.swap_remove(name) }
+    }
+  }
+
+  attributes
+}
+
+fn Model.accepts(self, proposed: Change, may_split: Bool) -> Bool {
+  days = @first_days(proposed.natural_key)
+  earliest = (if may_split { days.first() } else { days.last() }) else return false
+  proposed.date >= earliest and proposed.values.size > 0
+}
+
+type Warehouse { rows: Map<SurrogateKey, Row>, facts: Map<FactId, Fact> = Map() }
+
+fn Warehouse.write(edit self, outcome: Outcome, may_split: Bool) {
+  for row in outcome.rewritten {
+    expect may_split or @rows[row.key].valid_to is none
+    expect @rows.put(row.key, row) is not none
+  }
+
+  for row in outcome.new_rows {
+    expect row.key >= key(10) and @rows.put(row.key, row) is none
+  }
+
+  for reassignment in outcome.reassigned {
+    expect @facts[reassignment.fact].key == reassignment.from
+    @facts[reassignment.fact].key = reassignment.to
+  }
+}
+
+fn Warehouse.agrees(self, model: Model, dimension: Dimension, natural_key: Str) {
+  rows =
+    @rows.values().filter(row => row.natural_key == natural_key).sorted_by(row => row.valid_from)
+  days = model.first_days(natural_key)
+  expect dimension.versions_of(natural_key) == rows
+  expect rows.map(row => row.valid_from) == days
+  for at, row in rows {
+    expect row.valid_to == days.get(at + 1)
+    expect row.attributes == model.attributes_on(natural_key, row.valid_from)
+  }
+
+  facts = @facts.values().filter(sale => @rows[sale.key].natural_key == natural_key)
+  expect dimension.facts_of(natural_key) == facts
+  for sale in facts {
+    expect @rows[sale.key].valid_from == days.last_where(first_day => first_day <= sale.date)
+  }
+}
+
+test "late changes give the history that timely ones would have" (steps: List<Step>) {
+  var dimension = Dimension.load(ann_rows(), key(10))
+  var warehouse = Warehouse { rows: Map.of(ann_rows(), row => (row.key, row)) }
+  var model = Model {
+    log: [
+      change("01-01", "region", "East"),
+      change("01-01", "tier", "basic"),
+      change("04-01", "tier", "gold"),
+      change("07-01", "region", "West"),
+    ],
+  }
+
+  for number, step in steps {
+    match step {
+      :change(member, month, region, tier, may_split) => {
+        next = Change {
+          natural_key: member.name,
+          date: first_of(month),
+          values: values_of(region, tier),
+        }
+
+        outcome = attempt(edit dimension, next, may_split)
+        expect (outcome is not none) == model.accepts(next, may_split)
+        if outcome is some(accepted) {
+          warehouse.write(accepted, may_split)
+          model.log.push(next)
+        }
+      }
+      :sale(member, month) => {
+        date = first_of(month)
+        found = dimension.key_on(member.name, date)
+        expect (found is not none) == model.first_days(member.name).any(first => first <= date)
+        sale = Fact { id: FactId(number), date, key: found else continue }
+        dimension.add_fact(sale)
+        warehouse.facts[sale.id] = sale
+      }
+      :add_bob(month) => if model.first_days("bob").is_empty() {
+        first = dimension.add_member("bob", first_of(month), Map())
+        warehouse.write(Outcome { new_rows: [first] }, may_split: false)
+        model.log.push(Change { natural_key: "bob", date: first_of(month), values: Map() })
+      }
+      :reload => {
+        dimension = Dimension.load(warehouse.rows.values(), dimension.next_key)
+        for _, sale in warehouse.facts { dimension.add_fact(sale) }
+      }
+    }
+
+    for member in Member.all { warehouse.agrees(model, dimension, member.name) }
+  }
+}
+
+fn attempt(edit dimension: Dimension, next: Change, may_split: Bool) -> Outcome? {
+  if may_split {
+    dimension.apply_splitting_closed(next) catch _ { return none }
+  } else {
+    dimension.apply(next) catch _ { return none }
+  }
+}
