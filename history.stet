@@ -2,6 +2,7 @@
 
 import idmap { Groups, Id, IdMap }
 import time { Date }
+import ./rules { is_unbroken, points_to_its_version }
 import ./rows { BadFact, BadRows, Change, Fact, FactId, Outcome, Reassignment, Row, SurrogateKey }
 
 // A fact without its key, which is found by following its link.
@@ -30,13 +31,6 @@ pub type History {
         and row.covers(event.date)
     }
   }
-
-// Each version has at least one day and ends where the next begins, and only the last is open.
-pub spec fn is_unbroken(rows: [Row]) -> Bool {
-  rows.size > 0 and rows[rows.size - 1].valid_to is none and every i in 1..rows.size {
-    rows[i - 1].valid_from < rows[i].valid_from and rows[i - 1].valid_to == rows[i].valid_from
-  }
-}
 
 pub fn History.new(first: Row) -> History {
   require not first.is_closed()
@@ -83,10 +77,16 @@ fn check_unbroken(rows: [Row]) fails BadRows {
 }
 
 // Returns the versions from the earliest to the latest.
-pub fn History.rows(self) -> List<Row> { @order.map(id => @versions.at(id)) }
+pub fn History.rows(self) -> List<Row> {
+  claim is_unbroken(result)
+
+  @order.map(id => @versions.at(id))
+}
 
 // Returns the facts in the order they were added.
 pub fn History.facts(self) -> List<Fact> {
+  claim every fact in result { points_to_its_version(fact, @rows()) }
+
   @events.ids().map(id => {
     owner = @links.owner_of(id) else panic("every fact is linked")
     event = @events.at(id)

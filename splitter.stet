@@ -5,6 +5,7 @@ pub module
 import time { Date }
 import ./history { History }
 import ./rows
+import ./rules
 
 pub type SurrogateKey = rows.SurrogateKey
 pub type FactId = rows.FactId
@@ -106,17 +107,30 @@ fn key_after(key: SurrogateKey) -> SurrogateKey? { SurrogateKey(try Int(key).che
 
 // Returns the key of the version that covers a date, if there is one.
 pub fn Dimension.key_on(self, natural_key: Str, date: Date) -> SurrogateKey? {
+  spec versions = @versions_of(natural_key)
+
+  claim (result is none) == (versions.is_empty() or date < versions[0].valid_from)
+  claim if result is some(key) {
+    any row in versions { row.key == key and rules.is_true_on(row, date) }
+  }
+
   (try @histories.get(natural_key)).key_on(date)
 }
 
 // Returns a natural key's versions from the earliest to the latest. An unknown key has none.
 pub fn Dimension.versions_of(self, natural_key: Str) -> List<Row> {
+  claim result.is_empty() or rules.is_unbroken(result)
+  claim every date: Date { not rules.has_two_versions_on(result, date) }
+
   history = @histories.get(natural_key) else return []
+  proof rules.unbroken_rows_never_overlap(history.rows())
   history.rows()
 }
 
 // Returns the facts that point to a natural key's versions, in the order they were added.
 pub fn Dimension.facts_of(self, natural_key: Str) -> List<Fact> {
+  claim every fact in result { rules.points_to_its_version(fact, @versions_of(natural_key)) }
+
   history = @histories.get(natural_key) else return []
   history.facts()
 }
