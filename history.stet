@@ -2,7 +2,7 @@
 
 import idmap { Groups, Id, IdMap }
 import time { Date }
-import ./rules { is_unbroken, points_to_its_version }
+import ./rules { has_distinct_keys, is_unbroken, points_to_its_version }
 import ./rows { BadFact, BadRows, Change, Fact, FactId, Outcome, Reassignment, Row, SurrogateKey }
 
 // A fact without its key, which is found by following its link.
@@ -21,6 +21,7 @@ pub type History {
     every i in 0..j { @order[i] != @order[j] }
   }
   claim is_unbroken(@order.map(id => @versions.at(id)))
+  claim has_distinct_keys(@order.map(id => @versions.at(id)))
   claim @links.joins(@versions, @events)
   // Every fact points to a version that covers its date.
   claim every id: Id<Event> {
@@ -34,6 +35,7 @@ pub type History {
 
 pub fn History.new(first: Row) -> History {
   require not first.is_closed()
+  claim identical(result.rows(), [first])
 
   var versions = IdMap<Row>.new()
   id = versions.add(first)
@@ -43,6 +45,12 @@ pub fn History.new(first: Row) -> History {
 // Takes the rows of one natural key, in any order.
 pub fn History.of(take rows: List<Row>) -> History fails BadRows {
   require rows.size > 0
+  proved require has_distinct_keys(rows)
+  claim if succeeds {
+    every row in result.rows() {
+      any given in old rows { given.has_place_of(row) }
+    }
+  }
 
   rows.sort_by(row => row.valid_from)
   check_unbroken(rows)
@@ -55,6 +63,7 @@ pub fn History.of(take rows: List<Row>) -> History fails BadRows {
     order.push(versions.add(row))
   }
 
+  prove identical(order.map(id => versions.at(id)), rows)
   History { versions, order }
 }
 
@@ -78,7 +87,7 @@ fn check_unbroken(rows: [Row]) fails BadRows {
 
 // Returns the versions from the earliest to the latest.
 pub fn History.rows(self) -> List<Row> {
-  claim is_unbroken(result)
+  claim is_unbroken(result) and has_distinct_keys(result)
 
   @order.map(id => @versions.at(id))
 }
@@ -112,6 +121,8 @@ pub fn History.position_on(self, date: Date) -> Size? {
 pub fn History.key_on(self, date: Date) -> SurrogateKey? { @row_at(try @position_on(date)).key }
 
 pub fn History.add_fact(edit self, fact: Fact) fails BadFact {
+  claim identical(@rows(), (old self).rows())
+
   position = @position_on(fact.date) else fail :outside_version(fact.id, fact.key)
   if @row_at(position).key != fact.key { fail :outside_version(fact.id, fact.key) }
 
@@ -123,6 +134,24 @@ pub fn History.add_fact(edit self, fact: Fact) fails BadFact {
 // its later part gets `new_key`.
 pub fn History.apply(edit self, position: Size, change: Change, new_key: SurrogateKey) -> Outcome {
   require position < @order.size and @row_at(position).covers(change.date)
+  proved require every row in @rows() { row.key != new_key }
+  spec before = (old self).rows()
+  spec added = Int(before[position].valid_from < change.date)
+
+  claim @rows().size == before.size + added
+  claim every i in 0..position { identical(@rows()[i], before[i]) }
+  claim if added == 1 {
+    identical(@rows()[position], Row { ..before[position], valid_to: change.date })
+      and @rows()[position + 1]
+        .has_place_of(Row { ..before[position], key: new_key, valid_from: change.date })
+  } else {
+    @rows()[position].has_place_of(before[position])
+  }
+
+  claim every i in position + 1..before.size { @rows()[i + added].has_place_of(before[i]) }
+  claim every row in @rows() {
+    (added == 1 and row.key == new_key) or any earlier in before { earlier.key == row.key }
+  }
 
   // This comes first, since it compares the later versions with this one's old values.
   carried = @carry_forward(position, change.values)
@@ -142,10 +171,19 @@ pub fn History.apply(edit self, position: Size, change: Change, new_key: Surroga
 // itself. Returns the versions that it altered.
 fn History.carry_forward(edit self, position: Size, values: Map<Text, Text?>) -> List<Row> {
   require position < @order.size
+  spec before = (old self).rows()
+
+  claim @order == old @order
+  claim every i in 0..=position { identical(@row_at(i), before[i]) }
+  claim every i in 0..before.size { @row_at(i).has_place_of(before[i]) }
 
   origin = copy @row_at(position)
   var carried = copy values, altered = List<Row>()
   for later in position + 1..@order.size {
+    invariant @order == old @order
+    invariant every i in 0..=position { identical(@row_at(i), before[i]) }
+    invariant every i in 0..before.size { @row_at(i).has_place_of(before[i]) }
+
     if carried.is_empty() { break }
 
     row = @row_at(later)
@@ -162,6 +200,10 @@ fn History.carry_forward(edit self, position: Size, values: Map<Text, Text?>) ->
 
 fn History.revise(edit self, position: Size, take revised: Row) {
   require position < @order.size and revised.has_place_of(@row_at(position))
+  claim @order == old @order
+  claim every i in 0..@order.size {
+    identical(@row_at(i), if i == position { old revised } else { (old self).row_at(i) })
+  }
 
   @versions.at(@order[position]) = revised
 }
@@ -171,6 +213,14 @@ fn History.cut(edit self, position: Size, later_part: Row) -> List<Reassignment>
   require position < @order.size and @row_at(position).covers(later_part.valid_from)
   require @row_at(position).valid_from < later_part.valid_from
   require @row_at(position).valid_to == later_part.valid_to
+  proved require every i in 0..@order.size { @row_at(i).key != later_part.key }
+  spec before = (old self).rows()
+
+  claim @order.size == before.size + 1
+  claim every i in 0..position { identical(@row_at(i), before[i]) }
+  claim identical(@row_at(position), Row { ..before[position], valid_to: later_part.valid_from })
+  claim identical(@row_at(position + 1), later_part)
+  claim every i in position + 1..before.size { identical(@row_at(i + 1), before[i]) }
 
   earlier = @order[position]
   later = @versions.add(later_part)

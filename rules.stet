@@ -28,6 +28,12 @@ pub spec fn points_to_its_version(fact: Fact, rows: [Row]) -> Bool {
   any row in rows { row.key == fact.key and is_true_on(row, fact.date) }
 }
 
+pub spec fn has_distinct_keys(rows: [Row]) -> Bool {
+  every j in 0..rows.size {
+    every i in 0..j { rows[i].key != rows[j].key }
+  }
+}
+
 pub proof fn unbroken_rows_never_overlap(rows: [Row]) {
   require is_unbroken(rows)
   claim every date: Date { not has_two_versions_on(rows, date) }

@@ -25,12 +25,21 @@ pub type Dimension {
   // The key that the next new version gets. Save it with the rows, for the next `load`.
   pub readonly next_key: SurrogateKey,
 }
+  // No two natural keys share a surrogate key, and no key that's in use can be given out.
+  claim every natural_key, history in @histories {
+    every row in history.rows() { @natural_keys.get(row.key) == natural_key }
+  }
+  claim every key, _ in @natural_keys { key < @next_key }
+  claim every method { @next_key >= old @next_key }
 
 // Takes all the versions of some natural keys, in any order. `next_key` has to be above every key
 // that the warehouse has ever used, including those of rows that were deleted or aren't loaded.
 pub fn Dimension.load(versions: [Row], next_key: SurrogateKey) -> Dimension fails BadRows {
   var natural_keys = Map<SurrogateKey, Text>()
-  for row in versions {
+  for at, row in versions {
+    invariant rules.has_distinct_keys(versions[..at])
+    invariant every done in versions[..at] { natural_keys.get(done.key) == done.natural_key }
+
     if row.key >= next_key { fail :key_not_below_next(row.key) }
     if natural_keys.has(row.key) { fail :duplicate_key(row.key) }
     natural_keys[row.key] = row.natural_key
