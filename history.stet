@@ -2,7 +2,7 @@
 
 import idmap { Groups, Id, IdMap }
 import time { Date }
-import ./rules { has_distinct_keys, is_unbroken, points_to_its_version }
+import ./rules
 import ./rows { BadFact, BadRows, Change, Fact, FactId, Outcome, Reassignment, Row, SurrogateKey }
 
 // A fact without its key, which is found by following its link.
@@ -20,8 +20,8 @@ pub type History {
   claim every j in 0..@order.size {
     every i in 0..j { @order[i] != @order[j] }
   }
-  claim is_unbroken(@order.map(id => @versions.at(id)))
-  claim has_distinct_keys(@order.map(id => @versions.at(id)))
+  claim rules.is_unbroken(@order.map(id => @versions.at(id)))
+  claim rules.has_distinct_keys(@order.map(id => @versions.at(id)))
   claim @links.joins(@versions, @events)
   // Every fact points to a version that covers its date.
   claim every id: Id<Event> {
@@ -45,7 +45,7 @@ pub fn History.new(first: Row) -> History {
 // Takes the rows of one natural key, in any order.
 pub fn History.of(take rows: List<Row>) -> History fails BadRows {
   require rows.size > 0
-  proved require has_distinct_keys(rows)
+  proved require rules.has_distinct_keys(rows)
   claim if succeeds {
     every row in result.rows() {
       any given in old rows { given.has_place_of(row) }
@@ -69,7 +69,7 @@ pub fn History.of(take rows: List<Row>) -> History fails BadRows {
 
 fn check_unbroken(rows: [Row]) fails BadRows {
   require rows.size > 0
-  claim succeeds == is_unbroken(rows)
+  claim succeeds == rules.is_unbroken(rows)
 
   for at, row in rows {
     if row.valid_to is some(end) and end <= row.valid_from { fail :covers_no_days(row.key) }
@@ -87,14 +87,14 @@ fn check_unbroken(rows: [Row]) fails BadRows {
 
 // Returns the versions from the earliest to the latest.
 pub fn History.rows(self) -> List<Row> {
-  claim is_unbroken(result) and has_distinct_keys(result)
+  claim rules.is_unbroken(result) and rules.has_distinct_keys(result)
 
   @order.map(id => @versions.at(id))
 }
 
 // Returns the facts in the order they were added.
 pub fn History.facts(self) -> List<Fact> {
-  claim every fact in result { points_to_its_version(fact, @rows()) }
+  claim every fact in result { rules.points_to_its_version(fact, @rows()) }
 
   @events.ids().map(id => {
     owner = @links.owner_of(id) else panic("every fact is linked")
@@ -113,7 +113,9 @@ pub fn History.row_at(self, position: Size) -> read Row {
 pub fn History.position_on(self, date: Date) -> Size? {
   claim (result is none) == (date < @row_at(0).valid_from)
   claim if result is some(position) { position < @order.size and @row_at(position).covers(date) }
+  claim every i, row in @rows() { rules.is_true_on(row, date) == (result == i) }
 
+  proof rules.unbroken_rows_never_overlap(@rows())
   begun = @order.partition_point(id => @versions.at(id).valid_from <= date)
   if begun == 0 { none } else { begun - 1 }
 }
@@ -122,6 +124,7 @@ pub fn History.key_on(self, date: Date) -> SurrogateKey? { @row_at(try @position
 
 pub fn History.add_fact(edit self, fact: Fact) fails BadFact {
   claim identical(@rows(), (old self).rows())
+  claim if fails { identical(self, old self) }
 
   position = @position_on(fact.date) else fail :outside_version(fact.id, fact.key)
   if @row_at(position).key != fact.key { fail :outside_version(fact.id, fact.key) }
@@ -149,9 +152,13 @@ pub fn History.apply(edit self, position: Size, change: Change, new_key: Surroga
   }
 
   claim every i in position + 1..before.size { @rows()[i + added].has_place_of(before[i]) }
+  claim rules.keeps_days_before(change.date, before, @rows())
+  claim result.new_rows.size == added and every row in result.new_rows { row.key == new_key }
   claim every row in @rows() {
     (added == 1 and row.key == new_key) or any earlier in before { earlier.key == row.key }
   }
+
+  proof rules.unbroken_rows_never_overlap(before)
 
   // This comes first, since it compares the later versions with this one's old values.
   carried = @carry_forward(position, change.values)

@@ -34,7 +34,27 @@ pub spec fn has_distinct_keys(rows: [Row]) -> Bool {
   }
 }
 
+pub spec fn keeps_closed_versions(before: [Row], after: [Row]) -> Bool {
+  every i, row in before {
+    row.valid_to is none or (i < after.size and identical(after[i], row))
+  }
+}
+
+// Each version that began before `date` is as it was, except that it ends by that date.
+pub spec fn keeps_days_before(date: Date, before: [Row], after: [Row]) -> Bool {
+  every i, row in before {
+    end = if is_true_on(row, date) { some(date) } else { row.valid_to }
+    row.valid_from >= date or (i < after.size and identical(after[i], Row { ..row, valid_to: end }))
+  }
+}
+
 pub proof fn unbroken_rows_never_overlap(rows: [Row]) {
   require is_unbroken(rows)
+  claim every j in 0..rows.size {
+    every i in 0..j {
+      rows[i].valid_to is some(end) and rows[i].valid_from < end <= rows[j].valid_from
+    }
+  }
+
   claim every date: Date { not has_two_versions_on(rows, date) }
 }

@@ -31,6 +31,12 @@ pub type Dimension {
   }
   claim every key, _ in @natural_keys { key < @next_key }
   claim every method { @next_key >= old @next_key }
+  // Only the opt-out can change a closed version.
+  claim every pub method except [apply_splitting_closed] {
+    every natural_key: Text {
+      rules.keeps_closed_versions((old self).versions_of(natural_key), @versions_of(natural_key))
+    }
+  }
 
 // Takes all the versions of some natural keys, in any order. `next_key` has to be above every key
 // that the warehouse has ever used, including those of rows that were deleted or aren't loaded.
@@ -60,6 +66,9 @@ pub fn Dimension.add_member(
   date: Date,
   attributes: Map<Text, Text>,
 ) -> Row fails Refusal {
+  claim if fails { identical(self, old self) }
+  claim if succeeds { result.key == old @next_key and result.key < @next_key }
+
   if @histories.has(natural_key) { fail :natural_key_exists }
 
   key = @next_key
@@ -73,6 +82,8 @@ pub fn Dimension.add_member(
 // Adds one of the warehouse's facts, so that later changes can reassign it. For a new fact, get its
 // key from `key_on`.
 pub fn Dimension.add_fact(edit self, fact: Fact) fails BadFact {
+  claim if fails { identical(self, old self) }
+
   if @fact_ids.has(fact.id) { fail :duplicate_id(fact.id) }
   natural_key = @natural_keys.get(fact.key) else fail :unknown_key(fact.id, fact.key)
   @histories[natural_key].add_fact(fact)
@@ -82,6 +93,13 @@ pub fn Dimension.add_fact(edit self, fact: Fact) fails BadFact {
 // Applies a change that's dated in the open version, by closing that version and starting a new
 // one. A change that's dated on the open version's first day rewrites it instead.
 pub fn Dimension.apply(edit self, change: Change) -> Outcome fails Refusal {
+  claim succeeds == (old self).accepts(change, may_split: false)
+  claim if succeeds {
+    is_applied(change, old self, self, result)
+  } else {
+    identical(self, old self)
+  }
+
   @apply_change(change, may_split: false)
 }
 
@@ -90,11 +108,24 @@ pub fn Dimension.apply(edit self, change: Change) -> Outcome fails Refusal {
 pub restricted fn Dimension.apply_splitting_closed(edit self, change: Change) -> Outcome
     fails Refusal {
   weakens "Closed versions are rewritten and their facts are moved, so past reports can change."
+  claim succeeds == (old self).accepts(change, may_split: true)
+  claim if succeeds {
+    is_applied(change, old self, self, result)
+  } else {
+    identical(self, old self)
+  }
 
   @apply_change(change, may_split: true)
 }
 
 fn Dimension.apply_change(edit self, change: Change, may_split: Bool) -> Outcome fails Refusal {
+  claim succeeds == (old self).accepts(change, may_split)
+  claim if succeeds {
+    is_applied(change, old self, self, result)
+  } else {
+    identical(self, old self)
+  }
+
   if change.values.is_empty() { fail :no_values }
   edit history = @histories.get(change.natural_key) else fail :unknown_natural_key
   position =
@@ -142,4 +173,31 @@ pub fn Dimension.facts_of(self, natural_key: Str) -> List<Fact> {
 
   history = @histories.get(natural_key) else return []
   history.facts()
+}
+
+// A change needs a value and a version that covers its date. That version has to be open unless
+// splitting is permitted, and cutting it takes a key.
+pub spec fn Dimension.accepts(self, change: Change, may_split: Bool) -> Bool {
+  change.values.size > 0 and any row in @versions_of(change.natural_key) {
+    rules.is_true_on(row, change.date)
+      and (may_split or row.valid_to is none)
+      and (row.valid_from == change.date or Int(@next_key) < Int.max_value())
+  }
+}
+
+// What an accepted change does.
+pub spec fn is_applied(
+  change: Change,
+  before: Dimension,
+  after: Dimension,
+  outcome: Outcome,
+) -> Bool {
+  old_rows = before.versions_of(change.natural_key)
+  new_rows = after.versions_of(change.natural_key)
+  rules.keeps_days_before(change.date, old_rows, new_rows)
+    and (every row in outcome.new_rows { before.next_key <= row.key < after.next_key })
+    and every other: Text {
+      other == change.natural_key
+        or identical(after.histories.get(other), before.histories.get(other))
+    }
 }
