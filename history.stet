@@ -153,6 +153,7 @@ pub fn History.apply(edit self, position: Size, change: Change, new_key: Surroga
 
   claim every i in position + 1..before.size { @rows()[i + added].has_place_of(before[i]) }
   claim rules.keeps_days_before(change.date, before, @rows())
+  claim rules.takes_effect(change, before, @rows())
   claim result.new_rows.size == added and every row in result.new_rows { row.key == new_key }
   claim every row in @rows() {
     (added == 1 and row.key == new_key) or any earlier in before { earlier.key == row.key }
@@ -183,6 +184,9 @@ fn History.carry_forward(edit self, position: Size, values: Map<Text, Text?>) ->
   claim @order == old @order
   claim every i in 0..=position { identical(@row_at(i), before[i]) }
   claim every i in 0..before.size { @row_at(i).has_place_of(before[i]) }
+  claim every i in position + 1..before.size {
+    rules.is_carried(values, before, position, i, @row_at(i))
+  }
 
   origin = copy @row_at(position)
   var carried = copy values, altered = List<Row>()
@@ -190,16 +194,44 @@ fn History.carry_forward(edit self, position: Size, values: Map<Text, Text?>) ->
     invariant @order == old @order
     invariant every i in 0..=position { identical(@row_at(i), before[i]) }
     invariant every i in 0..before.size { @row_at(i).has_place_of(before[i]) }
+    invariant every i in position + 1..later {
+      rules.is_carried(values, before, position, i, @row_at(i))
+    }
+
+    invariant every i in later..before.size { identical(@row_at(i), before[i]) }
+    invariant every name: Text {
+      carried.get(name)
+        == if rules.is_steady(before, position, later - 1, name) { values.get(name) } else { none }
+    }
+
+    invariant every name, _ in carried {
+      before[later - 1].attributes.get(name) == origin.attributes.get(name)
+    }
 
     if carried.is_empty() { break }
 
     row = @row_at(later)
     revised = row.with_carried(carried, origin)
+    prove identical(row, before[later])
+    prove every name: Text {
+      (carried.has(name) and not row.changes(name, origin))
+        == (values.has(name) and rules.is_steady(before, position, later, name))
+    }
+
+    prove rules.is_carried(values, before, position, later, revised)
+
+    spec arriving = carried
     carried.retain((name, _) => not row.changes(name, origin))
+    prove every name: Text {
+      carried.get(name) == if row.changes(name, origin) { none } else { arriving.get(name) }
+    }
+
     if revised != row {
       @revise(later, revised)
       altered.push(revised)
     }
+
+    prove rules.is_carried(values, before, position, later, @row_at(later))
   }
 
   altered

@@ -36,6 +36,10 @@ pub fn Row.has_place_of(self, other: Row) -> Bool {
 // Returns the row as a change on its first day leaves it.
 pub fn Row.with_values(self, values: Map<Text, Text?>) -> Row {
   claim result.has_place_of(self)
+  claim every name: Text {
+    result.attributes.get(name)
+      == if values.get(name) is some(value) { value } else { @attributes.get(name) }
+  }
 
   var row = copy self
   for name, value in values {
@@ -54,6 +58,14 @@ pub fn Row.changes(self, name: Str, origin: Row) -> Bool {
 // Returns the row as it is once the values of a change to `origin` have been carried up to it.
 pub fn Row.with_carried(self, values: Map<Text, Text?>, origin: Row) -> Row {
   claim result.has_place_of(self)
+  claim every name: Text {
+    result.attributes.get(name)
+      == if values.get(name) is some(value) and not @changes(name, origin) {
+        value
+      } else {
+        @attributes.get(name)
+      }
+  }
 
   var row = copy self
   for name, value in values {

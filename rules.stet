@@ -1,7 +1,7 @@
 // The terms that the claims are written in. None of this is compiled.
 
 import time { Date }
-import ./rows { Fact, Row }
+import ./rows { Change, Fact, Row }
 
 // Each version has at least one day and ends where the next begins, and only the last is open.
 pub spec fn is_unbroken(rows: [Row]) -> Bool {
@@ -45,6 +45,49 @@ pub spec fn keeps_days_before(date: Date, before: [Row], after: [Row]) -> Bool {
   every i, row in before {
     end = if is_true_on(row, date) { some(date) } else { row.valid_to }
     row.valid_from >= date or (i < after.size and identical(after[i], Row { ..row, valid_to: end }))
+  }
+}
+
+// No version after `first`, up to and including `last`, changes this attribute.
+pub spec fn is_steady(rows: [Row], first: Int, last: Int, name: Text) -> Bool {
+  every i in 1..rows.size {
+    if first < i <= last {
+      not rows[i].changed.has(name)
+        and rows[i].attributes.get(name) == rows[i - 1].attributes.get(name)
+    }
+  }
+}
+
+// `revised` is version `i` once a change to version `first` has been carried forward.
+pub spec fn is_carried(
+  values: Map<Text, Text?>,
+  rows: [Row],
+  first: Int,
+  i: Int,
+  revised: Row,
+) -> Bool {
+  0 <= i < rows.size and every name: Text {
+    if values.get(name) is some(value) and is_steady(rows, first, i, name) {
+      revised.attributes.get(name) == value
+    } else {
+      revised.attributes.get(name) == rows[i].attributes.get(name)
+    }
+  }
+}
+
+// From the change's date on, each of its values holds until that attribute's next change, and every
+// other value is as it was.
+pub spec fn takes_effect(change: Change, before: [Row], after: [Row]) -> Bool {
+  every first, row in before {
+    if is_true_on(row, change.date) {
+      added = Int(row.valid_from < change.date)
+      after.size == before.size + added
+        and after[first + added].valid_from == change.date
+        and every i in first..before.size {
+          after[i + added].valid_to == before[i].valid_to
+            and is_carried(change.values, before, first, i, after[i + added])
+        }
+    }
   }
 }
 

@@ -195,6 +195,7 @@ pub spec fn is_applied(
   old_rows = before.versions_of(change.natural_key)
   new_rows = after.versions_of(change.natural_key)
   rules.keeps_days_before(change.date, old_rows, new_rows)
+    and rules.takes_effect(change, old_rows, new_rows)
     and (every row in outcome.new_rows { before.next_key <= row.key < after.next_key })
     and every other: Text {
       other == change.natural_key
