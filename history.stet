@@ -3,6 +3,7 @@
 import idmap { Groups, Id, IdMap }
 import time { Date }
 import ./rules
+import ./lemmas
 import ./rows { BadFact, BadRows, Change, Fact, FactId, Outcome, Reassignment, Row, SurrogateKey }
 
 // A fact without its key, which is found by following its link.
@@ -88,6 +89,8 @@ fn check_unbroken(rows: [Row]) fails BadRows {
 // Returns the versions from the earliest to the latest.
 pub fn History.rows(self) -> List<Row> {
   claim rules.is_unbroken(result) and rules.has_distinct_keys(result)
+  claim result.size == @order.size
+  claim every i, row in result { identical(row, @row_at(i)) }
 
   @order.map(id => @versions.at(id))
 }
@@ -95,6 +98,12 @@ pub fn History.rows(self) -> List<Row> {
 // Returns the facts in the order they were added.
 pub fn History.facts(self) -> List<Fact> {
   claim every fact in result { rules.points_to_its_version(fact, @rows()) }
+  claim result.size == @events.ids().size
+  claim every i, id in @events.ids() {
+    @events.get(id) is some(event)
+      and @key_of(id) is some(key)
+      and result[i] == Fact { id: event.id, date: event.date, key }
+  }
 
   @events.ids().map(id => {
     owner = @links.owner_of(id) else panic("every fact is linked")
@@ -115,7 +124,7 @@ pub fn History.position_on(self, date: Date) -> Size? {
   claim if result is some(position) { position < @order.size and @row_at(position).covers(date) }
   claim every i, row in @rows() { rules.is_true_on(row, date) == (result == i) }
 
-  proof rules.unbroken_rows_never_overlap(@rows())
+  proof lemmas.unbroken_rows_never_overlap(@rows())
   begun = @order.partition_point(id => @versions.at(id).valid_from <= date)
   if begun == 0 { none } else { begun - 1 }
 }
@@ -139,40 +148,38 @@ pub fn History.apply(edit self, position: Size, change: Change, new_key: Surroga
   require position < @order.size and @row_at(position).covers(change.date)
   proved require every row in @rows() { row.key != new_key }
   spec before = (old self).rows()
-  spec added = Int(before[position].valid_from < change.date)
 
-  claim @rows().size == before.size + added
-  claim every i in 0..position { identical(@rows()[i], before[i]) }
-  claim if added == 1 {
-    identical(@rows()[position], Row { ..before[position], valid_to: change.date })
-      and @rows()[position + 1]
-        .has_place_of(Row { ..before[position], key: new_key, valid_from: change.date })
-  } else {
-    @rows()[position].has_place_of(before[position])
-  }
-
-  claim every i in position + 1..before.size { @rows()[i + added].has_place_of(before[i]) }
   claim rules.keeps_days_before(change.date, before, @rows())
   claim rules.takes_effect(change, before, @rows())
-  claim result.new_rows.size == added and every row in result.new_rows { row.key == new_key }
-  claim every row in @rows() {
-    (added == 1 and row.key == new_key) or any earlier in before { earlier.key == row.key }
-  }
-
-  proof rules.unbroken_rows_never_overlap(before)
+  claim rules.reports_rows(result, before, @rows())
+  claim rules.reports_facts(result.reassigned, (old self).facts(), @facts())
+  claim lemmas.adds_only(
+    new_key,
+    before[position].valid_from < change.date,
+    result,
+    before,
+    @rows(),
+  )
 
   // This comes first, since it compares the later versions with this one's old values.
   carried = @carry_forward(position, change.values)
+  spec middle = @rows()
+  spec altered = carried
   row = @row_at(position)
   if row.valid_from == change.date {
-    @revise(position, row.with_values(change.values))
-    return Outcome { rewritten: [@row_at(position)] + carried }
+    revised = row.with_values(change.values)
+    @revise(position, revised)
+    outcome = Outcome { rewritten: [revised] + carried }
+    proof lemmas.rewriting_is_right(change, position, before, middle, @rows(), altered, outcome)
+    return outcome
   }
 
   later_part =
     Row { ..row, key: new_key, valid_from: change.date, changed: Set() }.with_values(change.values)
   reassigned = @cut(position, later_part)
-  Outcome { rewritten: [@row_at(position)] + carried, new_rows: [later_part], reassigned }
+  outcome = Outcome { rewritten: [@row_at(position)] + carried, new_rows: [later_part], reassigned }
+  proof lemmas.cutting_is_right(change, position, before, middle, @rows(), altered, outcome)
+  outcome
 }
 
 // Gives each value to the versions after `position`, up to the first that changes that attribute
@@ -181,24 +188,14 @@ fn History.carry_forward(edit self, position: Size, values: Map<Text, Text?>) ->
   require position < @order.size
   spec before = (old self).rows()
 
-  claim @order == old @order
-  claim every i in 0..=position { identical(@row_at(i), before[i]) }
-  claim every i in 0..before.size { @row_at(i).has_place_of(before[i]) }
-  claim every i in position + 1..before.size {
-    rules.is_carried(values, before, position, i, @row_at(i))
-  }
+  claim lemmas.is_carried_until(before.size, values, position, before, @rows(), result)
+  claim @facts() == (old self).facts()
 
   origin = copy @row_at(position)
   var carried = copy values, altered = List<Row>()
   for later in position + 1..@order.size {
-    invariant @order == old @order
-    invariant every i in 0..=position { identical(@row_at(i), before[i]) }
-    invariant every i in 0..before.size { @row_at(i).has_place_of(before[i]) }
-    invariant every i in position + 1..later {
-      rules.is_carried(values, before, position, i, @row_at(i))
-    }
-
-    invariant every i in later..before.size { identical(@row_at(i), before[i]) }
+    invariant lemmas.is_carried_until(later, values, position, before, @rows(), altered)
+    invariant @facts() == (old self).facts()
     invariant every name: Text {
       carried.get(name)
         == if rules.is_steady(before, position, later - 1, name) { values.get(name) } else { none }
@@ -239,10 +236,8 @@ fn History.carry_forward(edit self, position: Size, values: Map<Text, Text?>) ->
 
 fn History.revise(edit self, position: Size, take revised: Row) {
   require position < @order.size and revised.has_place_of(@row_at(position))
-  claim @order == old @order
-  claim every i in 0..@order.size {
-    identical(@row_at(i), if i == position { old revised } else { (old self).row_at(i) })
-  }
+  claim @facts() == (old self).facts()
+  claim lemmas.is_revised(position, old revised, (old self).rows(), @rows())
 
   @versions.at(@order[position]) = revised
 }
@@ -253,20 +248,25 @@ fn History.cut(edit self, position: Size, later_part: Row) -> List<Reassignment>
   require @row_at(position).valid_from < later_part.valid_from
   require @row_at(position).valid_to == later_part.valid_to
   proved require every i in 0..@order.size { @row_at(i).key != later_part.key }
-  spec before = (old self).rows()
-
-  claim @order.size == before.size + 1
-  claim every i in 0..position { identical(@row_at(i), before[i]) }
-  claim identical(@row_at(position), Row { ..before[position], valid_to: later_part.valid_from })
-  claim identical(@row_at(position + 1), later_part)
-  claim every i in position + 1..before.size { identical(@row_at(i + 1), before[i]) }
+  claim lemmas.is_cut(position, later_part, (old self).rows(), @rows())
+  claim rules.reports_facts(result, (old self).facts(), @facts())
 
   earlier = @order[position]
   later = @versions.add(later_part)
   @versions.at(earlier).valid_to = later_part.valid_from
   @order.insert(position + 1, later)
+  spec after = @order.map(id => @versions.at(id))
+  prove every i in 0..position { identical(after[i], (old self).rows()[i]) }
+  prove every i in position + 1..old @order.size { identical(after[i + 1], (old self).rows()[i]) }
+  prove lemmas.is_cut(position, later_part, (old self).rows(), after)
+  proof lemmas.cut_stays_unbroken(position, later_part, (old self).rows(), after)
 
   moving = @links.members_of(earlier).filter(id => @events.at(id).date >= later_part.valid_from)
+  prove every id: Id<Event> {
+    moving.has(id)
+      == (@links.owner_of(id) == earlier and @events.at(id).date >= later_part.valid_from)
+  }
+
   for at, event in moving {
     invariant @links.joins(@versions, @events)
     invariant every id: Id<Event> {
@@ -277,6 +277,47 @@ fn History.cut(edit self, position: Size, later_part: Row) -> List<Reassignment>
     @links.put(later, event)
   }
 
+  prove every id: Id<Event> {
+    if @events.get(id) is some(event) {
+      @links.owner_of(id) is some(owner)
+        and @versions.get(owner) is some(row)
+        and row.covers(event.date)
+    }
+  } by {
+    cases moving.has(id)
+    cases (old @links).owner_of(id) == earlier
+  }
+
   from = @versions.at(earlier).key
-  moving.map(id => Reassignment { fact: @events.at(id).id, from, to: later_part.key })
+  moves = moving.map(id => Reassignment { fact: @events.at(id).id, from, to: later_part.key })
+  proof moves_are_reported(old self, self, moving, from, later_part.key, moves)
+  moves
+}
+
+spec fn History.key_of(self, id: Id<Event>) -> SurrogateKey? {
+  @versions.get(try @links.owner_of(id))?.key
+}
+
+proof fn moves_are_reported(
+  before: History,
+  after: History,
+  moving: [Id<Event>],
+  from: SurrogateKey,
+  to: SurrogateKey,
+  moves: [Reassignment],
+) {
+  require identical(before.events, after.events) and from != to and moves.size == moving.size
+  require every id: Id<Event> {
+    after.key_of(id) == if moving.has(id) { some(to) } else { before.key_of(id) }
+  }
+
+  require every i, id in moving {
+    before.events.get(id) is some(event)
+      and before.key_of(id) == from
+      and moves[i] == Reassignment { fact: event.id, from, to }
+  }
+
+  claim rules.reports_facts(moves, before.facts(), after.facts())
+
+  prove every id in moving { before.events.ids().has(id) }
 }

@@ -1,7 +1,7 @@
 // The terms that the claims are written in. None of this is compiled.
 
 import time { Date }
-import ./rows { Change, Fact, Row }
+import ./rows { Change, Fact, Outcome, Reassignment, Row }
 
 // Each version has at least one day and ends where the next begins, and only the last is open.
 pub spec fn is_unbroken(rows: [Row]) -> Bool {
@@ -91,13 +91,33 @@ pub spec fn takes_effect(change: Change, before: [Row], after: [Row]) -> Bool {
   }
 }
 
-pub proof fn unbroken_rows_never_overlap(rows: [Row]) {
-  require is_unbroken(rows)
-  claim every j in 0..rows.size {
-    every i in 0..j {
-      rows[i].valid_to is some(end) and rows[i].valid_from < end <= rows[j].valid_from
-    }
-  }
+// The outcome has every version that's new or different, as it now is.
+pub spec fn reports_rows(outcome: Outcome, before: [Row], after: [Row]) -> Bool {
+  (every row in after {
+    lists(before, row) or lists(outcome.rewritten, row) or lists(outcome.new_rows, row)
+  })
+    and (every row in outcome.rewritten {
+      lists(after, row) and any was in before { was.key == row.key }
+    })
+    and every row in outcome.new_rows { lists(after, row) }
+}
 
-  claim every date: Date { not has_two_versions_on(rows, date) }
+pub spec fn lists(rows: [Row], row: Row) -> Bool {
+  any listed in rows { identical(listed, row) }
+}
+
+// No fact is lost, and the list has just those whose keys are different.
+pub spec fn reports_facts(reassigned: [Reassignment], before: [Fact], after: [Fact]) -> Bool {
+  after.size == before.size
+    and (every i, was in before {
+      after[i] == Fact { ..was, key: after[i].key }
+        and (after[i].key == was.key or reassigned.has(move_of(was, after[i])))
+    })
+    and every move in reassigned {
+      move.from != move.to and any i in 0..before.size { move == move_of(before[i], after[i]) }
+    }
+}
+
+spec fn move_of(before: Fact, after: Fact) -> Reassignment {
+  Reassignment { fact: before.id, from: before.key, to: after.key }
 }

@@ -4,6 +4,7 @@ pub module
 
 import time { Date }
 import ./history { History }
+import ./lemmas
 import ./rows
 import ./rules
 
@@ -163,7 +164,7 @@ pub fn Dimension.versions_of(self, natural_key: Str) -> List<Row> {
   claim every date: Date { not rules.has_two_versions_on(result, date) }
 
   history = @histories.get(natural_key) else return []
-  proof rules.unbroken_rows_never_overlap(history.rows())
+  proof lemmas.unbroken_rows_never_overlap(history.rows())
   history.rows()
 }
 
@@ -196,6 +197,12 @@ pub spec fn is_applied(
   new_rows = after.versions_of(change.natural_key)
   rules.keeps_days_before(change.date, old_rows, new_rows)
     and rules.takes_effect(change, old_rows, new_rows)
+    and rules.reports_rows(outcome, old_rows, new_rows)
+    and rules.reports_facts(
+      outcome.reassigned,
+      before.facts_of(change.natural_key),
+      after.facts_of(change.natural_key),
+    )
     and (every row in outcome.new_rows { before.next_key <= row.key < after.next_key })
     and every other: Text {
       other == change.natural_key

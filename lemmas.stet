@@ -1,0 +1,135 @@
+// What each step of a change does to a list of versions, and proofs that the steps add up to the
+// rules. None of this is compiled.
+
+import time { Date }
+import ./rows { Change, Outcome, Row, SurrogateKey }
+import ./rules {
+  has_distinct_keys, has_two_versions_on, is_carried, is_true_on, is_unbroken, keeps_days_before,
+  lists, reports_rows, takes_effect,
+}
+
+pub proof fn unbroken_rows_never_overlap(rows: [Row]) {
+  require is_unbroken(rows)
+  claim every j in 0..rows.size {
+    every i in 0..j {
+      rows[i].valid_to is some(end) and rows[i].valid_from < end <= rows[j].valid_from
+    }
+  }
+
+  claim every date: Date { not has_two_versions_on(rows, date) }
+}
+
+// The values have been carried to the versions between `first` and `end`, and no others.
+pub spec fn is_carried_until(
+  end: Int,
+  values: Map<Text, Text?>,
+  first: Int,
+  before: [Row],
+  after: [Row],
+  altered: [Row],
+) -> Bool {
+  after.size == before.size
+    and (every i in 0..before.size {
+      if first < i < end {
+        after[i].has_place_of(before[i])
+          and is_carried(values, before, first, i, after[i])
+          and (identical(after[i], before[i]) or lists(altered, after[i]))
+      } else {
+        identical(after[i], before[i])
+      }
+    })
+    and every row in altered {
+      any i in 0..after.size { first < i < end and identical(after[i], row) }
+    }
+}
+
+pub spec fn is_revised(position: Int, revised: Row, before: [Row], after: [Row]) -> Bool {
+  after.size == before.size and every i in 0..before.size {
+    identical(after[i], if i == position { revised } else { before[i] })
+  }
+}
+
+pub spec fn is_cut(position: Int, later_part: Row, before: [Row], after: [Row]) -> Bool {
+  0 <= position < before.size
+    and after.size == before.size + 1
+    and (every i in 0..position { identical(after[i], before[i]) })
+    and identical(after[position], Row { ..before[position], valid_to: later_part.valid_from })
+    and identical(after[position + 1], later_part)
+    and every i in position + 1..before.size { identical(after[i + 1], before[i]) }
+}
+
+// The only key that can be new is `key`, and then only if a version was cut.
+pub spec fn adds_only(
+  key: SurrogateKey,
+  was_cut: Bool,
+  outcome: Outcome,
+  before: [Row],
+  after: [Row],
+) -> Bool {
+  (every row in outcome.new_rows { was_cut and row.key == key }) and every row in after {
+    (was_cut and row.key == key) or any was in before { was.key == row.key }
+  }
+}
+
+pub proof fn rewriting_is_right(
+  change: Change,
+  position: Int,
+  before: [Row],
+  middle: [Row],
+  after: [Row],
+  carried: [Row],
+  outcome: Outcome,
+) {
+  require is_unbroken(before) and 0 <= position < before.size
+  require before[position].valid_from == change.date
+  require is_carried_until(before.size, change.values, position, before, middle, carried)
+  require after.size == before.size and is_revised(position, after[position], middle, after)
+  require after[position].has_place_of(before[position])
+  require is_carried(change.values, before, position, position, after[position])
+  require identical(outcome.rewritten, [after[position]] + carried) and outcome.new_rows.size == 0
+  claim keeps_days_before(change.date, before, after)
+  claim takes_effect(change, before, after)
+  claim reports_rows(outcome, before, after)
+  claim every key: SurrogateKey { adds_only(key, false, outcome, before, after) }
+
+  unbroken_rows_never_overlap(before)
+}
+
+pub proof fn cutting_is_right(
+  change: Change,
+  position: Int,
+  before: [Row],
+  middle: [Row],
+  after: [Row],
+  carried: [Row],
+  outcome: Outcome,
+) {
+  require is_unbroken(before) and 0 <= position < before.size
+  require is_true_on(before[position], change.date) and before[position].valid_from < change.date
+  require is_carried_until(before.size, change.values, position, before, middle, carried)
+  require after.size == before.size + 1 and is_cut(position, after[position + 1], middle, after)
+  require after[position + 1].valid_from == change.date
+  require after[position + 1].valid_to == before[position].valid_to
+  require is_carried(change.values, before, position, position, after[position + 1])
+  require identical(outcome.rewritten, [after[position]] + carried)
+  require identical(outcome.new_rows, [after[position + 1]])
+  claim keeps_days_before(change.date, before, after)
+  claim takes_effect(change, before, after)
+  claim reports_rows(outcome, before, after)
+  claim adds_only(after[position + 1].key, true, outcome, before, after)
+
+  unbroken_rows_never_overlap(before)
+  prove every i in position + 2..after.size { identical(after[i], middle[i - 1]) }
+}
+
+pub proof fn cut_stays_unbroken(position: Int, later_part: Row, before: [Row], after: [Row]) {
+  require is_unbroken(before) and has_distinct_keys(before)
+  require is_cut(position, later_part, before, after)
+  require before[position].valid_from < later_part.valid_from
+  require is_true_on(before[position], later_part.valid_from)
+  require before[position].valid_to == later_part.valid_to
+  require every row in before { row.key != later_part.key }
+  claim is_unbroken(after) and has_distinct_keys(after)
+
+  prove every i in position + 2..after.size { identical(after[i], before[i - 1]) }
+}
