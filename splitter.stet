@@ -54,6 +54,12 @@ pub fn Dimension.load(versions: [Row], next_key: SurrogateKey) -> Dimension fail
 
   var histories = Map<Text, History>()
   for (natural_key, group) in take versions.group_by(row => row.natural_key).into_list() {
+    // These two keep the search for the proof short.
+    invariant every name, history in histories {
+      every row in history.rows() { natural_keys.get(row.key) == name }
+    }
+
+    prove every row in group { natural_keys.get(row.key) == natural_key }
     histories[natural_key] = History.of(group)
   }
 
@@ -193,11 +199,11 @@ pub spec fn is_applied(
   after: Dimension,
   outcome: Outcome,
 ) -> Bool {
-  old_rows = before.versions_of(change.natural_key)
-  new_rows = after.versions_of(change.natural_key)
-  rules.keeps_days_before(change.date, old_rows, new_rows)
-    and rules.takes_effect(change, old_rows, new_rows)
-    and rules.reports_rows(outcome, old_rows, new_rows)
+  earlier = before.versions_of(change.natural_key)
+  now = after.versions_of(change.natural_key)
+  rules.keeps_days_before(change.date, earlier, now)
+    and rules.takes_effect(change, earlier, now)
+    and rules.reports_rows(outcome, earlier, now)
     and rules.reports_facts(
       outcome.reassigned,
       before.facts_of(change.natural_key),

@@ -1,0 +1,11 @@
+// Laws that span several calls. This file is only here for its proofs, and users can't import it.
+
+import ./splitter { Dimension }
+
+// A join on the surrogate key never finds two rows, of one customer or of two.
+pub proof fn one_version_for_each_key(dimension: Dimension, a: Text, b: Text) {
+  claim every i, row in dimension.versions_of(a) {
+    row.key < dimension.next_key
+      and every j, other in dimension.versions_of(b) { row.key != other.key or (a == b and i == j) }
+  }
+}
