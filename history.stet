@@ -133,13 +133,18 @@ pub fn History.key_on(self, date: Date) -> SurrogateKey? { @row_at(try @position
 
 pub fn History.add_fact(edit self, fact: Fact) fails BadFact {
   claim identical(@rows(), (old self).rows())
-  claim if fails { identical(self, old self) }
+  claim if succeeds {
+    @facts().has(fact) and @facts().size == (old self).facts().size + 1
+  } else {
+    identical(self, old self)
+  }
 
   position = @position_on(fact.date) else fail :outside_version(fact.id, fact.key)
   if @row_at(position).key != fact.key { fail :outside_version(fact.id, fact.key) }
 
   event = @events.add(Event { id: fact.id, date: fact.date })
   @links.put(@order[position], event)
+  prove @events.ids().has(event) and @key_of(event) == fact.key
 }
 
 // Applies a change to the version at `position` and those after it. If that version has to be cut,

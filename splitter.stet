@@ -89,7 +89,11 @@ pub fn Dimension.add_member(
 // Adds one of the warehouse's facts, so that later changes can reassign it. For a new fact, get its
 // key from `key_on`.
 pub fn Dimension.add_fact(edit self, fact: Fact) fails BadFact {
-  claim if fails { identical(self, old self) }
+  claim if succeeds {
+    @natural_keys.get(fact.key) is some(owner) and @facts_of(owner).has(fact)
+  } else {
+    identical(self, old self)
+  }
 
   if @fact_ids.has(fact.id) { fail :duplicate_id(fact.id) }
   natural_key = @natural_keys.get(fact.key) else fail :unknown_key(fact.id, fact.key)
