@@ -1,5 +1,8 @@
 // Laws that span several calls. This file is only here for its proofs, and users can't import it.
 
+// This is here and not in splitter.stet, so that a user's build doesn't have to repeat the proofs.
+must not panic
+
 import ./splitter { Dimension }
 
 // A join on the surrogate key never finds two rows, of one customer or of two.

@@ -30,7 +30,7 @@ pub type Dimension {
   claim every natural_key, history in @histories {
     every row in history.rows() { @natural_keys.get(row.key) == natural_key }
   }
-  claim every key, _ in @natural_keys { key < @next_key }
+  claim every key, natural_key in @natural_keys { key < @next_key and @histories.has(natural_key) }
   claim every method { @next_key >= old @next_key }
   // Only the opt-out can change a closed version.
   claim every pub method except [apply_splitting_closed] {
@@ -46,6 +46,9 @@ pub fn Dimension.load(versions: [Row], next_key: SurrogateKey) -> Dimension fail
   for at, row in versions {
     invariant rules.has_distinct_keys(versions[..at])
     invariant every done in versions[..at] { natural_keys.get(done.key) == done.natural_key }
+    invariant every _, name in natural_keys {
+      any done in versions[..at] { done.natural_key == name }
+    }
 
     if row.key >= next_key { fail :key_not_below_next(row.key) }
     if natural_keys.has(row.key) { fail :duplicate_key(row.key) }
@@ -53,7 +56,11 @@ pub fn Dimension.load(versions: [Row], next_key: SurrogateKey) -> Dimension fail
   }
 
   var histories = Map<Text, History>()
-  for (natural_key, group) in take versions.group_by(row => row.natural_key).into_list() {
+  groups = versions.group_by(row => row.natural_key)
+  prove every _, natural_key in natural_keys { groups.has(natural_key) }
+  for natural_key, group in groups {
+    invariant every name, _ in groups { _rest.has(name) or histories.has(name) }
+
     // These two keep the search for the proof short.
     invariant every name, history in histories {
       every row in history.rows() { natural_keys.get(row.key) == name }
