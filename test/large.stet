@@ -1,0 +1,57 @@
+// Runs a wide dimension and a very long history through the package, and checks where the facts
+// end up.
+
+import splitter { Change, Dimension, Fact, FactId, Row, SurrogateKey }
+import time { Date }
+
+fn day(number: Int) -> Date { Date.from_day_number(number) }
+
+// Each member has `versions` versions of 10 days, with a fact on every fifth day. Then each version
+// gets a correction on its third day, which moves one fact.
+fn correct_every_version(members: Int, versions: Int) {
+  count = members * versions
+  rows = List.filled_by(count, number => {
+    position = number % versions
+    Row {
+      key: SurrogateKey(number),
+      natural_key: "member {number / versions}",
+      valid_from: day(position * 10),
+      valid_to: if position + 1 < versions { day(position * 10 + 10) } else { none },
+      attributes: Map.of_pairs([("region", "East"), ("tier", "{position}")]),
+    }
+  })
+
+  started = Clock.monotonic()
+  var dimension = Dimension.load(rows, next_key: SurrogateKey(count))
+  for number, row in rows {
+    for half in 0..2 {
+      date = day(row.valid_from.day_number() + half * 5)
+      dimension.add_fact(Fact { id: FactId(number * 2 + half), date, key: row.key })
+    }
+  }
+
+  loaded = Clock.monotonic()
+  for row in reverse rows {
+    date = day(row.valid_from.day_number() + 2)
+    values = Map<Text, Text?>.of_pairs([("region", "West")])
+    outcome =
+      dimension.apply_splitting_closed(Change { natural_key: row.natural_key, date, values })
+    if outcome.reassigned.size != 1 { panic("version {row.key} should lose one fact") }
+  }
+
+  Console.print("{members} members with {versions} versions each")
+  Console.print("  loading: {loaded - started}, correcting: {Clock.monotonic() - loaded}")
+
+  for member in 0..members {
+    keys = dimension.versions_of("member {member}").map(row => row.key)
+    fact_keys = dimension.facts_of("member {member}").map(fact => fact.key)
+    if keys.size != versions * 2 or fact_keys != keys {
+      panic("each version of member {member} should have one fact")
+    }
+  }
+}
+
+fn main() {
+  correct_every_version(members: 200_000, versions: 5)
+  correct_every_version(members: 1, versions: 50_000)
+}
