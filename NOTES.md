@@ -17,3 +17,17 @@
 5. A refused call changes nothing.
 6. A correction never alters what was true before its date, and never undoes a later change.
 7. A loader that applies what's returned ends up with exactly the package's rows and facts.
+
+## Other rules
+- A change for an unknown natural key is refused, and so is one dated before the first version. Only
+  `add_member` starts a history, so a misspelled key can't create a customer.
+- A change that names no attribute is refused. One may name an attribute that no row has yet.
+- Of two changes to one attribute on one date, the one that's applied last wins.
+- A change dated in a closed version needs permission even if it would alter nothing, as when it's
+  applied a second time.
+- Dates are never compared with today's, so a change or a fact may be in the future.
+- Natural keys, attribute names and values are compared exactly, including case and spaces.
+- An outcome always lists the version that covered the change's date as rewritten. It lists a later
+  one only if that differs, which may be just in `changed`.
+- A fact's id has to be unique in the whole `Dimension`.
+- The last surrogate key is one below the largest Int. After that, a call that needs one is refused.
