@@ -59,8 +59,6 @@ pub fn Dimension.load(versions: [Row], next_key: SurrogateKey) -> Dimension fail
   groups = versions.group_by(row => row.natural_key)
   prove every _, natural_key in natural_keys { groups.has(natural_key) }
   for natural_key, group in groups {
-    invariant every name, _ in groups { _rest.has(name) or histories.has(name) }
-
     // These two keep the search for the proof short.
     invariant every name, history in histories {
       every row in history.rows() { natural_keys.get(row.key) == name }
