@@ -36,7 +36,7 @@ pub type History {
 
 pub fn History.new(first: Row) -> History {
   require not first.is_closed()
-  claim identical(result.rows(), [first])
+  claim identical(result.rows(), [first]) and result.facts().is_empty()
 
   var versions = IdMap<Row>.new()
   id = versions.add(first)
@@ -133,18 +133,15 @@ pub fn History.key_on(self, date: Date) -> SurrogateKey? { @row_at(try @position
 
 pub fn History.add_fact(edit self, fact: Fact) fails BadFact {
   claim identical(@rows(), (old self).rows())
-  claim if succeeds {
-    @facts().has(fact) and @facts().size == (old self).facts().size + 1
-  } else {
-    identical(self, old self)
-  }
+  claim if succeeds { @facts() == (old self).facts() + [fact] } else { identical(self, old self) }
 
   position = @position_on(fact.date) else fail :outside_version(fact.id, fact.key)
   if @row_at(position).key != fact.key { fail :outside_version(fact.id, fact.key) }
 
   event = @events.add(Event { id: fact.id, date: fact.date })
   @links.put(@order[position], event)
-  prove @events.ids().has(event) and @key_of(event) == fact.key
+  prove @events.ids() == (old @events).ids() + [event] and @key_of(event) == fact.key
+  prove every id in (old @events).ids() { @key_of(id) == (old self).key_of(id) }
 }
 
 // Applies a change to the version at `position` and those after it. If that version has to be cut,

@@ -78,8 +78,16 @@ pub fn Dimension.add_member(
   date: Date,
   attributes: Map<Text, Text>,
 ) -> Row fails Refusal {
-  claim if fails { identical(self, old self) }
-  claim if succeeds { result.key == old @next_key and result.key < @next_key }
+  claim succeeds == ((old self).versions_of(natural_key).is_empty() and (old self).has_key_left())
+  claim if succeeds {
+    identical(result, Row { key: old @next_key, natural_key, valid_from: date, attributes })
+      and Int(@next_key) == Int(old @next_key) + 1
+      and identical(@versions_of(natural_key), [result])
+      and @facts_of(natural_key).is_empty()
+      and keeps_others(natural_key, old self, self)
+  } else {
+    identical(self, old self)
+  }
 
   if @histories.has(natural_key) { fail :natural_key_exists }
 
@@ -95,7 +103,11 @@ pub fn Dimension.add_member(
 // key from `key_on`.
 pub fn Dimension.add_fact(edit self, fact: Fact) fails BadFact {
   claim if succeeds {
-    @natural_keys.get(fact.key) is some(owner) and @facts_of(owner).has(fact)
+    @natural_keys.get(fact.key) is some(owner)
+      and @facts_of(owner) == (old self).facts_of(owner) + [fact]
+      and identical(@versions_of(owner), (old self).versions_of(owner))
+      and @next_key == old @next_key
+      and keeps_others(owner, old self, self)
   } else {
     identical(self, old self)
   }
@@ -197,9 +209,11 @@ pub spec fn Dimension.accepts(self, change: Change, may_split: Bool) -> Bool {
   change.values.size > 0 and any row in @versions_of(change.natural_key) {
     rules.is_true_on(row, change.date)
       and (may_split or row.valid_to is none)
-      and (row.valid_from == change.date or Int(@next_key) < Int.max_value())
+      and (row.valid_from == change.date or @has_key_left())
   }
 }
+
+pub spec fn Dimension.has_key_left(self) -> Bool { Int(@next_key) < Int.max_value() }
 
 // What an accepted change does.
 pub spec fn is_applied(
@@ -219,8 +233,12 @@ pub spec fn is_applied(
       after.facts_of(change.natural_key),
     )
     and (every row in outcome.new_rows { before.next_key <= row.key < after.next_key })
-    and every other: Text {
-      other == change.natural_key
-        or identical(after.histories.get(other), before.histories.get(other))
-    }
+    and keeps_others(change.natural_key, before, after)
+}
+
+// Every other natural key has the versions and the facts that it had.
+pub spec fn keeps_others(natural_key: Str, before: Dimension, after: Dimension) -> Bool {
+  every other: Text {
+    other == natural_key or identical(after.histories.get(other), before.histories.get(other))
+  }
 }

@@ -13,6 +13,15 @@ test "a new member gets the next key, and then takes facts and changes" {
   expect dimension.versions_of("ann") == ann_rows()
 }
 
+test "a new member and its facts leave the other members as they were" {
+  sales = [fact(1, "02-01", 1), fact(2, "08-01", 3)]
+  var dimension = ann(sales)
+  _ = dimension.add_member("bob", day("02-01"), Map())
+  dimension.add_fact(fact(3, "08-01", 10))
+  expect dimension.versions_of("ann") == ann_rows() and dimension.facts_of("ann") == sales
+  expect dimension.facts_of("bob") == [fact(3, "08-01", 10)] and dimension.next_key == key(11)
+}
+
 test "a member can't be added over one that has versions" {
   var dimension = ann()
   expect dimension.add_member("ann", day("09-01"), Map()) fails :natural_key_exists
