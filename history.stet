@@ -47,6 +47,7 @@ pub fn History.new(first: Row) -> History {
 pub fn History.of(take rows: List<Row>) -> History fails BadRows {
   require rows.size > 0
   proved require rules.has_distinct_keys(rows)
+  claim if succeeds { result.facts().is_empty() }
   claim if succeeds {
     every row in result.rows() {
       any given in old rows { given.has_place_of(row) }
@@ -133,6 +134,7 @@ pub fn History.key_on(self, date: Date) -> SurrogateKey? { @row_at(try @position
 
 pub fn History.add_fact(edit self, fact: Fact) fails BadFact {
   claim identical(@rows(), (old self).rows())
+  claim succeeds == rules.points_to_its_version(fact, @rows())
   claim if succeeds { @facts() == (old self).facts() + [fact] } else { identical(self, old self) }
 
   position = @position_on(fact.date) else fail :outside_version(fact.id, fact.key)

@@ -12,3 +12,10 @@ pub proof fn one_version_for_each_key(dimension: Dimension, a: Text, b: Text) {
       and every j, other in dimension.versions_of(b) { row.key != other.key or (a == b and i == j) }
   }
 }
+
+// A loader that updates a fact by its id never finds two, of one customer or of two.
+pub proof fn one_fact_for_each_id(dimension: Dimension, a: Text, b: Text) {
+  claim every i, fact in dimension.facts_of(a) {
+    every j, other in dimension.facts_of(b) { fact.id != other.id or (a == b and i == j) }
+  }
+}

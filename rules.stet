@@ -1,7 +1,7 @@
 // The terms that the claims are written in. None of this is compiled.
 
 import time { Date }
-import ./rows { Change, Fact, Outcome, Reassignment, Row }
+import ./rows { Change, Fact, FactId, Outcome, Reassignment, Row }
 
 // Each version has at least one day and ends where the next begins, and only the last is open.
 pub spec fn is_unbroken(rows: [Row]) -> Bool {
@@ -32,6 +32,16 @@ pub spec fn has_distinct_keys(rows: [Row]) -> Bool {
   every j in 0..rows.size {
     every i in 0..j { rows[i].key != rows[j].key }
   }
+}
+
+pub spec fn has_distinct_ids(facts: [Fact]) -> Bool {
+  every j in 0..facts.size {
+    every i in 0..j { facts[i].id != facts[j].id }
+  }
+}
+
+pub spec fn has_id(facts: [Fact], id: FactId) -> Bool {
+  any fact in facts { fact.id == id }
 }
 
 pub spec fn keeps_closed_versions(before: [Row], after: [Row]) -> Bool {

@@ -23,6 +23,8 @@ pub type Dimension {
   histories: Map<Text, History>,
   natural_keys: Map<SurrogateKey, Text>,
   fact_ids: Set<FactId> = Set(),
+  // The natural key that each fact belongs to.
+  fact_owners: ProofOnly<SpecMap<FactId, Text>> = proof_only(SpecMap<FactId, Text>()),
   // The key that the next new version gets. Save it with the rows, for the next `load`.
   pub readonly next_key: SurrogateKey,
 }
@@ -32,6 +34,17 @@ pub type Dimension {
   }
   claim every key, natural_key in @natural_keys { key < @next_key and @histories.has(natural_key) }
   claim every method { @next_key >= old @next_key }
+  // `fact_ids` has just the ids that are in use, and no two facts share one.
+  claim every natural_key, history in @histories {
+    rules.has_distinct_ids(history.facts())
+      and every fact in history.facts() { @fact_owners.get(fact.id) == natural_key }
+  }
+  claim every id: FactId { @fact_ids.has(id) == @fact_owners.has(id) }
+  claim every id: FactId {
+    if @fact_owners.get(id) is some(natural_key) {
+      @histories.get(natural_key) is some(history) and rules.has_id(history.facts(), id)
+    }
+  }
   // Only the opt-out can change a closed version.
   claim every pub method except [apply_splitting_closed] {
     every natural_key: Text {
@@ -102,6 +115,7 @@ pub fn Dimension.add_member(
 // Adds one of the warehouse's facts, so that later changes can reassign it. For a new fact, get its
 // key from `key_on`.
 pub fn Dimension.add_fact(edit self, fact: Fact) fails BadFact {
+  claim succeeds == (old self).accepts_fact(fact)
   claim if succeeds {
     @natural_keys.get(fact.key) is some(owner)
       and @facts_of(owner) == (old self).facts_of(owner) + [fact]
@@ -112,10 +126,12 @@ pub fn Dimension.add_fact(edit self, fact: Fact) fails BadFact {
     identical(self, old self)
   }
 
+  prove if @fact_owners.get(fact.id) is some(owner) { rules.has_id(@facts_of(owner), fact.id) }
   if @fact_ids.has(fact.id) { fail :duplicate_id(fact.id) }
   natural_key = @natural_keys.get(fact.key) else fail :unknown_key(fact.id, fact.key)
   @histories[natural_key].add_fact(fact)
   _ = @fact_ids.add(fact.id)
+  @fact_owners = proof_only(@fact_owners.with_entry(fact.id, natural_key))
 }
 
 // Applies a change that's dated in the open version, by closing that version and starting a new
@@ -211,6 +227,12 @@ pub spec fn Dimension.accepts(self, change: Change, may_split: Bool) -> Bool {
       and (may_split or row.valid_to is none)
       and (row.valid_from == change.date or @has_key_left())
   }
+}
+
+// A fact needs an id that no fact of any natural key has, and a version that covers its date.
+pub spec fn Dimension.accepts_fact(self, fact: Fact) -> Bool {
+  (every natural_key: Text { not rules.has_id(@facts_of(natural_key), fact.id) })
+    and any natural_key: Text { rules.points_to_its_version(fact, @versions_of(natural_key)) }
 }
 
 pub spec fn Dimension.has_key_left(self) -> Bool { Int(@next_key) < Int.max_value() }

@@ -1,5 +1,5 @@
 import splitter { FactId }
-import ./helpers { ann, day, fact, key }
+import ./helpers { ann, change, day, fact, key }
 
 test "a version covers its first day, and not its valid_to" {
   dimension = ann()
@@ -33,5 +33,18 @@ test "a fact that points to the wrong version is refused, and its id stays free"
 
 test "two facts can't share an id" {
   var dimension = ann([fact(1, "05-01", 2)])
+  expect dimension.add_fact(fact(1, "08-01", 3)) fails :duplicate_id(FactId(1))
+}
+
+test "two facts can't share an id, even under different natural keys" {
+  var dimension = ann([fact(1, "05-01", 2)])
+  _ = dimension.add_member("bob", day("02-01"), Map())
+  expect dimension.add_fact(fact(1, "05-01", 10)) fails :duplicate_id(FactId(1))
+  expect dimension.facts_of("bob").is_empty()
+}
+
+test "a fact's id stays taken once the fact has moved" {
+  var dimension = ann([fact(1, "10-01", 3)])
+  _ = dimension.apply(change("09-01", "region", "South"))
   expect dimension.add_fact(fact(1, "08-01", 3)) fails :duplicate_id(FactId(1))
 }

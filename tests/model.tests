@@ -8,11 +8,13 @@ import ./helpers { ann_rows, change, day, key }
 // There are few of each, so that steps often meet. Every date is the first of a month.
 type Member = ann | bob
 type Month = Int where 1 <= it <= 9
+type StrayId = Int where -3 <= it <= -1
 type Value = untouched | null | east | west
 
 type Step =
   | change(Member, Month, region: Value, tier: Value, may_split: Bool)
   | sale(Member, Month)
+  | stray_sale(StrayId, Month, row_number: u8)
   | add_bob(Month)
   | reload
 
@@ -41,6 +43,11 @@ fn Model.first_days(self, natural_key: Str) -> List<Date> {
     @log.filter(entry => entry.natural_key == natural_key).map(entry => entry.date).sorted()
   days.dedup()
   days
+}
+
+// Returns the first day of the version that covers a date.
+fn Model.first_day_on(self, natural_key: Str, date: Date) -> Date? {
+  @first_days(natural_key).last_where(first_day => first_day <= date)
 }
 
 // Replays the changes as if each had arrived on time.
@@ -94,7 +101,7 @@ fn Warehouse.agrees(self, model: Model, dimension: Dimension, natural_key: Str) 
   facts = @facts.values().filter(sale => @rows[sale.key].natural_key == natural_key)
   expect dimension.facts_of(natural_key) == facts
   for sale in facts {
-    expect @rows[sale.key].valid_from == days.last_where(first_day => first_day <= sale.date)
+    expect @rows[sale.key].valid_from == model.first_day_on(natural_key, sale.date)
   }
 }
 
@@ -133,6 +140,19 @@ test "late changes give the history that timely ones would have" (steps: List<St
         sale = Fact { id: FactId(number), date, key: found else continue }
         dimension.add_fact(sale)
         warehouse.facts[sale.id] = sale
+      }
+      // This one's id may be taken, and it may point to any version of any member.
+      :stray_sale(id, month, row_number) => {
+        row = warehouse.rows.values()[row_number % warehouse.rows.size]
+        sale = Fact { id: FactId(id), date: first_of(month), key: row.key }
+        if warehouse.facts.has(sale.id) {
+          expect dimension.add_fact(sale) fails :duplicate_id(sale.id)
+        } else if model.first_day_on(row.natural_key, sale.date) != row.valid_from {
+          expect dimension.add_fact(sale) fails :outside_version(sale.id, sale.key)
+        } else {
+          dimension.add_fact(sale)
+          warehouse.facts[sale.id] = sale
+        }
       }
       :add_bob(month) => if model.first_days("bob").is_empty() {
         first = dimension.add_member("bob", first_of(month), Map())
