@@ -47,14 +47,15 @@ pub fn History.new(first: Row) -> History {
 pub fn History.of(take rows: List<Row>) -> History fails BadRows {
   require rows.size > 0
   proved require rules.has_distinct_keys(rows)
-  claim if succeeds { result.facts().is_empty() }
+  proved require every row in rows { row.natural_key == rows[0].natural_key }
+  claim succeeds == rules.all_fit(old rows)
   claim if succeeds {
-    every row in result.rows() {
-      any given in old rows { given.has_place_of(row) }
-    }
+    is_permutation(result.rows(), old rows) and result.facts().is_empty()
   }
 
   rows.sort_by(row => row.valid_from)
+  proof lemmas.order_makes_no_difference(rows, old rows)
+  proof lemmas.sorted_rows_fit_if_unbroken(rows)
   check_unbroken(rows)
 
   var versions = IdMap<Row>.new(), order = List<Id<Row>>()

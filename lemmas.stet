@@ -4,8 +4,8 @@
 import time { Date }
 import ./rows { Change, Outcome, Row, SurrogateKey }
 import ./rules {
-  has_distinct_keys, has_two_versions_on, is_carried, is_true_on, is_unbroken, keeps_days_before,
-  lists, reports_rows, takes_effect,
+  all_fit, fits_among, rows_of, has_distinct_keys, has_two_versions_on, is_carried, is_true_on,
+  is_unbroken, keeps_days_before, lists, reports_rows, takes_effect,
 }
 
 pub proof fn unbroken_rows_never_overlap(rows: [Row]) {
@@ -17,6 +17,41 @@ pub proof fn unbroken_rows_never_overlap(rows: [Row]) {
   }
 
   claim every date: Date { not has_two_versions_on(rows, date) }
+}
+
+pub proof fn group_fits(natural_key: Text, rows: [Row]) {
+  claim every row in rows_of(natural_key, rows) {
+    row.natural_key == natural_key
+      and fits_among(row, rows_of(natural_key, rows)) == fits_among(row, rows)
+  }
+
+  claim if all_fit(rows) { all_fit(rows_of(natural_key, rows)) }
+}
+
+pub proof fn groups_fit(rows: [Row]) {
+  require every row in rows { all_fit(rows_of(row.natural_key, rows)) }
+  claim all_fit(rows)
+
+  prove every row in rows { fits_among(row, rows) } by { group_fits(row.natural_key, rows) }
+}
+
+pub proof fn order_makes_no_difference(a: [Row], b: [Row]) {
+  require is_permutation(a, b)
+  claim all_fit(a) == all_fit(b)
+
+  permutation_has_same_items(a, b)
+}
+
+pub proof fn sorted_rows_fit_if_unbroken(rows: [Row]) {
+  require rows.size > 0 and has_distinct_keys(rows)
+  require every row in rows { row.natural_key == rows[0].natural_key }
+  require every j in 0..rows.size {
+    every i in 0..j { rows[i].valid_from <= rows[j].valid_from }
+  }
+
+  claim all_fit(rows) == is_unbroken(rows)
+
+  prove if is_unbroken(rows) { all_fit(rows) } by { unbroken_rows_never_overlap(rows) }
 }
 
 // The values have been carried to the versions between `first` and `end`, and no others.

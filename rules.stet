@@ -1,7 +1,7 @@
 // The terms that the claims are written in. None of this is compiled.
 
 import time { Date }
-import ./rows { Change, Fact, FactId, Outcome, Reassignment, Row }
+import ./rows { Change, Fact, FactId, Outcome, Reassignment, Row, SurrogateKey }
 
 // Each version has at least one day and ends where the next begins, and only the last is open.
 pub spec fn is_unbroken(rows: [Row]) -> Bool {
@@ -32,6 +32,33 @@ pub spec fn has_distinct_keys(rows: [Row]) -> Bool {
   every j in 0..rows.size {
     every i in 0..j { rows[i].key != rows[j].key }
   }
+}
+
+// What `load` asks of a warehouse's rows, which may be in any order.
+pub spec fn are_sound(rows: [Row], next_key: SurrogateKey) -> Bool {
+  has_distinct_keys(rows) and (every row in rows { row.key < next_key }) and all_fit(rows)
+}
+
+pub spec fn all_fit(rows: [Row]) -> Bool {
+  every row in rows { fits_among(row, rows) }
+}
+
+// A version covers a day, and no other of its natural key begins inside it. If it's closed, one
+// begins where it ends.
+pub spec fn fits_among(row: Row, rows: [Row]) -> Bool {
+  is_true_on(row, row.valid_from)
+    and (every other in rows {
+      other.natural_key != row.natural_key
+        or other.key == row.key
+        or not is_true_on(row, other.valid_from)
+    })
+    and (row.valid_to is none or any next in rows {
+      next.natural_key == row.natural_key and next.valid_from == row.valid_to
+    })
+}
+
+pub spec fn rows_of(natural_key: Text, rows: [Row]) -> [Row] {
+  rows.filter(row => row.natural_key == natural_key)
 }
 
 pub spec fn has_distinct_ids(facts: [Fact]) -> Bool {

@@ -55,12 +55,31 @@ pub type Dimension {
 // Takes all the versions of some natural keys, in any order. `next_key` has to be above every key
 // that the warehouse has ever used, including those of rows that were deleted or aren't loaded.
 pub fn Dimension.load(versions: [Row], next_key: SurrogateKey) -> Dimension fails BadRows {
+  claim succeeds == rules.are_sound(versions, next_key)
+  claim if succeeds { is_loaded(versions, result) and result.next_key == next_key }
+
+  natural_keys = natural_keys_of(versions, next_key)
+  histories = histories_of(versions)
+  Dimension { histories, natural_keys, next_key }
+}
+
+fn natural_keys_of(versions: [Row], next_key: SurrogateKey) -> Map<SurrogateKey, Text>
+    fails BadRows {
+  claim succeeds
+    == (rules.has_distinct_keys(versions) and every row in versions { row.key < next_key })
+  claim if succeeds {
+    (every row in versions { result.get(row.key) == row.natural_key })
+      and every key, natural_key in result {
+        any row in versions { row.key == key and row.natural_key == natural_key }
+      }
+  }
+
   var natural_keys = Map<SurrogateKey, Text>()
   for at, row in versions {
     invariant rules.has_distinct_keys(versions[..at])
     invariant every done in versions[..at] { natural_keys.get(done.key) == done.natural_key }
-    invariant every _, name in natural_keys {
-      any done in versions[..at] { done.natural_key == name }
+    invariant every key, name in natural_keys {
+      any done in versions[..at] { done.key == key and done.natural_key == name }
     }
 
     if row.key >= next_key { fail :key_not_below_next(row.key) }
@@ -68,20 +87,37 @@ pub fn Dimension.load(versions: [Row], next_key: SurrogateKey) -> Dimension fail
     natural_keys[row.key] = row.natural_key
   }
 
+  natural_keys
+}
+
+fn histories_of(versions: [Row]) -> Map<Text, History> fails BadRows {
+  proved require rules.has_distinct_keys(versions)
+  claim succeeds == rules.all_fit(versions)
+  claim if succeeds {
+    (every row in versions { result.has(row.natural_key) })
+      and every natural_key, history in result {
+        is_permutation(history.rows(), rules.rows_of(natural_key, versions))
+          and history.facts().is_empty()
+      }
+  }
+
   var histories = Map<Text, History>()
   groups = versions.group_by(row => row.natural_key)
-  prove every _, natural_key in natural_keys { groups.has(natural_key) }
   for natural_key, group in groups {
-    // These two keep the search for the proof short.
+    invariant every name, _ in groups { _rest.has(name) or histories.has(name) }
     invariant every name, history in histories {
-      every row in history.rows() { natural_keys.get(row.key) == name }
+      is_permutation(history.rows(), rules.rows_of(name, versions))
+        and history.facts().is_empty()
+        and rules.all_fit(rules.rows_of(name, versions))
     }
 
-    prove every row in group { natural_keys.get(row.key) == natural_key }
+    prove identical(group, rules.rows_of(natural_key, versions))
+    proof lemmas.group_fits(natural_key, versions)
     histories[natural_key] = History.of(group)
   }
 
-  Dimension { histories, natural_keys, next_key }
+  proof lemmas.groups_fit(versions)
+  histories
 }
 
 // Starts the history of a new customer or product, and returns its first version.
@@ -217,6 +253,14 @@ pub fn Dimension.facts_of(self, natural_key: Str) -> List<Fact> {
 
   history = @histories.get(natural_key) else return []
   history.facts()
+}
+
+// Each natural key has exactly the rows that were given for it, and no facts.
+pub spec fn is_loaded(versions: [Row], dimension: Dimension) -> Bool {
+  every natural_key: Text {
+    is_permutation(dimension.versions_of(natural_key), rules.rows_of(natural_key, versions))
+      and dimension.facts_of(natural_key).is_empty()
+  }
 }
 
 // A change needs a value and a version that covers its date. That version has to be open unless

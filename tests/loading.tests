@@ -1,5 +1,6 @@
 import splitter { Dimension, Row }
-import ./helpers { ann_rows, key, version }
+import time { Date }
+import ./helpers { ann_rows, day, key, version }
 
 fn load(rows: [Row]) -> Dimension { Dimension.load(rows, key(10)) }
 
@@ -45,4 +46,50 @@ test "two versions can't share a key, even under different natural keys" {
 test "the next key has to be above every loaded key" {
   expect Dimension.load(ann_rows(), key(3)) fails :key_not_below_next(key(3))
   expect Dimension.load(ann_rows(), key(4)).next_key == key(4)
+}
+
+// Every version of two members that begins in January to March, and is open or ends by April.
+fn small_versions() -> List<Row> {
+  var rows = List<Row>()
+  for natural_key in ["ann", "bob"] {
+    for from in ["01-01", "02-01", "03-01"] {
+      open = Row { ..version(0, from, none, "East"), natural_key }
+      rows.push(open)
+      for to in ["01-01", "02-01", "03-01", "04-01"] {
+        rows.push(Row { ..open, valid_to: day(to) })
+      }
+    }
+  }
+
+  rows
+}
+
+// A row is sound if it covers a day, and its member has one version on each day from its first on.
+fn is_sound(row: Row, rows: [Row], days: [Date]) -> Bool {
+  own = rows.filter(other => other.natural_key == row.natural_key)
+  covers(row, row.valid_from)
+    and days.all(date => date < row.valid_from or own.count(other => covers(other, date)) == 1)
+}
+
+fn covers(row: Row, date: Date) -> Bool {
+  row.valid_from <= date and (row.valid_to.map(end => date < end) else true)
+}
+
+test "any three versions load just if each member has one for every day from its first" {
+  days = ["01-01", "02-01", "03-01", "04-01"].map(text => day(text))
+  choices = small_versions()
+  for a in choices {
+    for b in choices {
+      for c in choices {
+        rows = [Row { ..a, key: key(1) }, Row { ..b, key: key(2) }, Row { ..c, key: key(3) }]
+        if rows.all(row => is_sound(row, rows, days)) {
+          dimension = load(rows)
+          loaded = dimension.versions_of("ann") + dimension.versions_of("bob")
+          expect loaded.sorted_by(row => row.key) == rows
+        } else {
+          expect load(rows) fails _
+        }
+      }
+    }
+  }
 }
