@@ -24,6 +24,7 @@ pub type History {
   claim rules.is_unbroken(@order.map(id => @versions.at(id)))
   claim rules.has_distinct_keys(@order.map(id => @versions.at(id)))
   claim @links.joins(@versions, @events)
+  claim @events.values.all_distinct(event => event.id)
   // Every fact points to a version that covers its date.
   claim every id: Id<Event> {
     if @events.get(id) is some(event) {
@@ -100,6 +101,7 @@ pub fn History.rows(self) -> List<Row> {
 // Returns the facts in the order they were added.
 pub fn History.facts(self) -> List<Fact> {
   claim every fact in result { rules.points_to_its_version(fact, @rows()) }
+  claim result.map(fact => fact.id) == @fact_ids() and rules.has_distinct_ids(result)
   claim result.size == @events.ids().size
   claim every i, id in @events.ids() {
     @events.get(id) is some(event)
@@ -113,6 +115,8 @@ pub fn History.facts(self) -> List<Fact> {
     Fact { id: event.id, date: event.date, key: @versions.at(owner).key }
   })
 }
+
+pub spec fn History.fact_ids(self) -> [FactId] { @events.values.map(event => event.id) }
 
 pub fn History.row_at(self, position: Size) -> read Row {
   require position < @order.size
@@ -134,9 +138,14 @@ pub fn History.position_on(self, date: Date) -> Size? {
 pub fn History.key_on(self, date: Date) -> SurrogateKey? { @row_at(try @position_on(date)).key }
 
 pub fn History.add_fact(edit self, fact: Fact) fails BadFact {
+  proved require not @fact_ids().has(fact.id)
   claim identical(@rows(), (old self).rows())
   claim succeeds == rules.points_to_its_version(fact, @rows())
-  claim if succeeds { @facts() == (old self).facts() + [fact] } else { identical(self, old self) }
+  claim if succeeds {
+    @facts() == (old self).facts() + [fact] and @fact_ids() == (old self).fact_ids() + [fact.id]
+  } else {
+    identical(self, old self)
+  }
 
   position = @position_on(fact.date) else fail :outside_version(fact.id, fact.key)
   if @row_at(position).key != fact.key { fail :outside_version(fact.id, fact.key) }
@@ -152,12 +161,18 @@ pub fn History.add_fact(edit self, fact: Fact) fails BadFact {
 pub fn History.apply(edit self, position: Size, change: Change, new_key: SurrogateKey) -> Outcome {
   require position < @order.size and @row_at(position).covers(change.date)
   proved require every row in @rows() { row.key != new_key }
+  proved require rules.all_belong_to(change.natural_key, @rows())
   spec before = (old self).rows()
 
+  claim rules.keeps_versions(before, @rows())
+  claim rules.all_belong_to(change.natural_key, @rows())
+  claim rules.all_belong_to(change.natural_key, result.rewritten)
+  claim rules.all_belong_to(change.natural_key, result.new_rows)
   claim rules.keeps_days_before(change.date, before, @rows())
   claim rules.takes_effect(change, before, @rows())
   claim rules.reports_rows(result, before, @rows())
   claim rules.reports_facts(result.reassigned, (old self).facts(), @facts())
+  claim @fact_ids() == (old self).fact_ids()
   claim lemmas.adds_only(
     new_key,
     before[position].valid_from < change.date,

@@ -4,8 +4,8 @@
 import time { Date }
 import ./rows { Change, Outcome, Row, SurrogateKey }
 import ./rules {
-  all_fit, fits_among, rows_of, has_distinct_keys, has_two_versions_on, is_carried, is_true_on,
-  is_unbroken, keeps_days_before, lists, reports_rows, takes_effect,
+  all_belong_to, all_fit, fits_among, rows_of, has_distinct_keys, has_two_versions_on, is_carried,
+  is_true_on, is_unbroken, keeps_days_before, keeps_versions, lists, reports_rows, takes_effect,
 }
 
 pub proof fn unbroken_rows_never_overlap(rows: [Row]) {
@@ -101,9 +101,11 @@ pub spec fn adds_only(
   before: [Row],
   after: [Row],
 ) -> Bool {
-  (every row in outcome.new_rows { was_cut and row.key == key }) and every row in after {
-    (was_cut and row.key == key) or any was in before { was.key == row.key }
-  }
+  outcome.new_rows.size == Int(was_cut)
+    and (every row in outcome.new_rows { row.key == key })
+    and every row in after {
+      (was_cut and row.key == key) or any was in before { was.key == row.key }
+    }
 }
 
 pub proof fn rewriting_is_right(
@@ -115,13 +117,17 @@ pub proof fn rewriting_is_right(
   carried: [Row],
   outcome: Outcome,
 ) {
-  require is_unbroken(before) and 0 <= position < before.size
+  require is_unbroken(before) and all_belong_to(change.natural_key, before)
+  require 0 <= position < before.size
   require before[position].valid_from == change.date
   require is_carried_until(before.size, change.values, position, before, middle, carried)
   require after.size == before.size and is_revised(position, after[position], middle, after)
   require after[position].has_place_of(before[position])
   require is_carried(change.values, before, position, position, after[position])
   require identical(outcome.rewritten, [after[position]] + carried) and outcome.new_rows.size == 0
+  claim keeps_versions(before, after)
+  claim all_belong_to(change.natural_key, after)
+  claim all_belong_to(change.natural_key, outcome.rewritten)
   claim keeps_days_before(change.date, before, after)
   claim takes_effect(change, before, after)
   claim reports_rows(outcome, before, after)
@@ -139,15 +145,20 @@ pub proof fn cutting_is_right(
   carried: [Row],
   outcome: Outcome,
 ) {
-  require is_unbroken(before) and 0 <= position < before.size
+  require is_unbroken(before) and all_belong_to(change.natural_key, before)
+  require 0 <= position < before.size
   require is_true_on(before[position], change.date) and before[position].valid_from < change.date
   require is_carried_until(before.size, change.values, position, before, middle, carried)
   require after.size == before.size + 1 and is_cut(position, after[position + 1], middle, after)
+  require after[position + 1].natural_key == before[position].natural_key
   require after[position + 1].valid_from == change.date
   require after[position + 1].valid_to == before[position].valid_to
   require is_carried(change.values, before, position, position, after[position + 1])
   require identical(outcome.rewritten, [after[position]] + carried)
   require identical(outcome.new_rows, [after[position + 1]])
+  claim keeps_versions(before, after)
+  claim all_belong_to(change.natural_key, after)
+  claim all_belong_to(change.natural_key, outcome.rewritten)
   claim keeps_days_before(change.date, before, after)
   claim takes_effect(change, before, after)
   claim reports_rows(outcome, before, after)

@@ -77,6 +77,18 @@ pub spec fn keeps_closed_versions(before: [Row], after: [Row]) -> Bool {
   }
 }
 
+// No version is dropped, or given another key or first day.
+pub spec fn keeps_versions(before: [Row], after: [Row]) -> Bool {
+  opaque
+  every was in before {
+    any row in after { row.key == was.key and row.valid_from == was.valid_from }
+  }
+}
+
+pub spec fn all_belong_to(natural_key: Str, rows: [Row]) -> Bool {
+  every row in rows { row.natural_key == natural_key }
+}
+
 // Each version that began before `date` is as it was, except that it ends by that date.
 pub spec fn keeps_days_before(date: Date, before: [Row], after: [Row]) -> Bool {
   every i, row in before {
@@ -115,6 +127,7 @@ pub spec fn is_carried(
 // From the change's date on, each of its values holds until that attribute's next change, and every
 // other value is as it was.
 pub spec fn takes_effect(change: Change, before: [Row], after: [Row]) -> Bool {
+  opaque
   every first, row in before {
     if is_true_on(row, change.date) {
       added = Int(row.valid_from < change.date)
@@ -130,6 +143,7 @@ pub spec fn takes_effect(change: Change, before: [Row], after: [Row]) -> Bool {
 
 // The outcome has every version that's new or different, as it now is.
 pub spec fn reports_rows(outcome: Outcome, before: [Row], after: [Row]) -> Bool {
+  opaque
   (every row in after {
     lists(before, row) or lists(outcome.rewritten, row) or lists(outcome.new_rows, row)
   })
@@ -145,6 +159,7 @@ pub spec fn lists(rows: [Row], row: Row) -> Bool {
 
 // No fact is lost, and the list has just those whose keys are different.
 pub spec fn reports_facts(reassigned: [Reassignment], before: [Fact], after: [Fact]) -> Bool {
+  opaque
   after.size == before.size
     and (every i, was in before {
       after[i] == Fact { ..was, key: after[i].key }

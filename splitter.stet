@@ -33,16 +33,18 @@ pub type Dimension {
     every row in history.rows() { @natural_keys.get(row.key) == natural_key }
   }
   claim every key, natural_key in @natural_keys { key < @next_key and @histories.has(natural_key) }
-  claim every method { @next_key >= old @next_key }
-  // `fact_ids` has just the ids that are in use, and no two facts share one.
   claim every natural_key, history in @histories {
-    rules.has_distinct_ids(history.facts())
-      and every fact in history.facts() { @fact_owners.get(fact.id) == natural_key }
+    rules.all_belong_to(natural_key, history.rows())
+  }
+  claim every method { @next_key >= old @next_key }
+  // `fact_ids` has just the ids that are in use, and no two natural keys share one.
+  claim every natural_key, history in @histories {
+    every id in history.fact_ids() { @fact_owners.get(id) == natural_key }
   }
   claim every id: FactId { @fact_ids.has(id) == @fact_owners.has(id) }
   claim every id: FactId {
     if @fact_owners.get(id) is some(natural_key) {
-      @histories.get(natural_key) is some(history) and rules.has_id(history.facts(), id)
+      @histories.get(natural_key) is some(history) and history.fact_ids().has(id)
     }
   }
   // Only the opt-out can change a closed version.
@@ -60,6 +62,12 @@ pub fn Dimension.load(versions: [Row], next_key: SurrogateKey) -> Dimension fail
 
   natural_keys = natural_keys_of(versions, next_key)
   histories = histories_of(versions)
+  prove every natural_key, history in histories {
+    every row in history.rows() {
+      row.natural_key == natural_key and rules.lists(versions, row)
+    }
+  }
+
   Dimension { histories, natural_keys, next_key }
 }
 
@@ -212,6 +220,7 @@ fn Dimension.apply_change(edit self, change: Change, may_split: Bool) -> Outcome
     history.position_on(change.date) else fail :before_first_version(history.row_at(0).valid_from)
 
   row = history.row_at(position)
+  prove identical((old self).versions_of(change.natural_key)[position], row)
   if row.is_closed() and not may_split { fail :inside_closed_version(row.key) }
 
   new_key = @next_key
@@ -220,7 +229,10 @@ fn Dimension.apply_change(edit self, change: Change, may_split: Bool) -> Outcome
     @natural_keys[new_key] = change.natural_key
   }
 
-  history.apply(position, change, new_key)
+  prove every was in history.rows() { @natural_keys.get(was.key) == change.natural_key }
+  outcome = history.apply(position, change, new_key)
+  prove every now in history.rows() { @natural_keys.get(now.key) == change.natural_key }
+  outcome
 }
 
 fn key_after(key: SurrogateKey) -> SurrogateKey? { SurrogateKey(try Int(key).checked_add(1)) }
@@ -240,6 +252,7 @@ pub fn Dimension.key_on(self, natural_key: Str, date: Date) -> SurrogateKey? {
 // Returns a natural key's versions from the earliest to the latest. An unknown key has none.
 pub fn Dimension.versions_of(self, natural_key: Str) -> List<Row> {
   claim result.is_empty() or rules.is_unbroken(result)
+  claim rules.all_belong_to(natural_key, result)
   claim every date: Date { not rules.has_two_versions_on(result, date) }
 
   history = @histories.get(natural_key) else return []
@@ -290,15 +303,19 @@ pub spec fn is_applied(
 ) -> Bool {
   earlier = before.versions_of(change.natural_key)
   now = after.versions_of(change.natural_key)
-  rules.keeps_days_before(change.date, earlier, now)
+  rules.keeps_versions(earlier, now)
+    and rules.keeps_days_before(change.date, earlier, now)
     and rules.takes_effect(change, earlier, now)
     and rules.reports_rows(outcome, earlier, now)
+    and rules.all_belong_to(change.natural_key, outcome.rewritten)
+    and rules.all_belong_to(change.natural_key, outcome.new_rows)
     and rules.reports_facts(
       outcome.reassigned,
       before.facts_of(change.natural_key),
       after.facts_of(change.natural_key),
     )
     and (every row in outcome.new_rows { before.next_key <= row.key < after.next_key })
+    and Int(after.next_key) == Int(before.next_key) + outcome.new_rows.size
     and keeps_others(change.natural_key, before, after)
 }
 
