@@ -171,6 +171,7 @@ pub fn History.apply(edit self, position: Size, change: Change, new_key: Surroga
   claim rules.keeps_days_before(change.date, before, @rows())
   claim rules.takes_effect(change, before, @rows())
   claim rules.reports_rows(result, before, @rows())
+  claim rules.lists_rows_once(result, change.date, before)
   claim rules.reports_facts(result.reassigned, (old self).facts(), @facts())
   claim @fact_ids() == (old self).fact_ids()
   claim lemmas.adds_only(
@@ -191,6 +192,7 @@ pub fn History.apply(edit self, position: Size, change: Change, new_key: Surroga
     @revise(position, revised)
     outcome = Outcome { rewritten: [revised] + carried }
     proof lemmas.rewriting_is_right(change, position, before, middle, @rows(), altered, outcome)
+    proof lemmas.rows_are_listed_once(change, position, before, middle, altered, outcome)
     return outcome
   }
 
@@ -199,6 +201,7 @@ pub fn History.apply(edit self, position: Size, change: Change, new_key: Surroga
   reassigned = @cut(position, later_part)
   outcome = Outcome { rewritten: [@row_at(position)] + carried, new_rows: [later_part], reassigned }
   proof lemmas.cutting_is_right(change, position, before, middle, @rows(), altered, outcome)
+  proof lemmas.rows_are_listed_once(change, position, before, middle, altered, outcome)
   outcome
 }
 
@@ -243,6 +246,8 @@ fn History.carry_forward(edit self, position: Size, values: Map<Text, Text?>) ->
       carried.get(name) == if row.changes(name, origin) { none } else { arriving.get(name) }
     }
 
+    proof lemmas.unbroken_rows_never_overlap(before)
+    prove every done in altered { done.valid_from < row.valid_from }
     if revised != row {
       @revise(later, revised)
       altered.push(revised)
@@ -327,6 +332,7 @@ proof fn moves_are_reported(
   moves: [Reassignment],
 ) {
   require identical(before.events, after.events) and from != to and moves.size == moving.size
+  require moving.all_distinct(id => id)
   require every id: Id<Event> {
     after.key_of(id) == if moving.has(id) { some(to) } else { before.key_of(id) }
   }

@@ -4,8 +4,9 @@
 import time { Date }
 import ./rows { Change, Outcome, Row, SurrogateKey }
 import ./rules {
-  all_belong_to, all_fit, fits_among, rows_of, has_distinct_keys, has_two_versions_on, is_carried,
-  is_true_on, is_unbroken, keeps_days_before, keeps_versions, lists, reports_rows, takes_effect,
+  is_in_date_order, lists_rows_once, all_belong_to, all_fit, fits_among, rows_of, has_distinct_keys,
+  has_two_versions_on, is_carried, is_true_on, is_unbroken, keeps_days_before, keeps_versions,
+  lists, reports_rows, takes_effect,
 }
 
 pub proof fn unbroken_rows_never_overlap(rows: [Row]) {
@@ -73,8 +74,11 @@ pub spec fn is_carried_until(
         identical(after[i], before[i])
       }
     })
+    and is_in_date_order(altered)
     and every row in altered {
-      any i in 0..after.size { first < i < end and identical(after[i], row) }
+      any i in 0..after.size {
+        first < i < end and identical(after[i], row) and not identical(before[i], row)
+      }
     }
 }
 
@@ -178,4 +182,35 @@ pub proof fn cut_stays_unbroken(position: Int, later_part: Row, before: [Row], a
   claim is_unbroken(after) and has_distinct_keys(after)
 
   prove every i in position + 2..after.size { identical(after[i], before[i - 1]) }
+}
+
+pub proof fn rows_are_listed_once(
+  change: Change,
+  position: Int,
+  before: [Row],
+  middle: [Row],
+  carried: [Row],
+  outcome: Outcome,
+) {
+  require is_unbroken(before) and has_distinct_keys(before) and 0 <= position < before.size
+  require is_true_on(before[position], change.date)
+  require is_carried_until(before.size, change.values, position, before, middle, carried)
+  require outcome.rewritten.size > 0 and identical(outcome.rewritten[1..], carried)
+  require outcome.rewritten[0].key == before[position].key
+  require outcome.rewritten[0].valid_from == before[position].valid_from
+  require outcome.new_rows.size <= 1
+  require every row in outcome.new_rows {
+    every was in before { was.key != row.key }
+  }
+
+  claim lists_rows_once(outcome, change.date, before)
+
+  unbroken_rows_never_overlap(before)
+  prove every row in carried { not lists(before, row) }
+  prove every row in carried {
+    any i in position + 1..before.size { row.has_place_of(before[i]) }
+  }
+
+  prove is_in_date_order(outcome.rewritten)
+  prove has_distinct_keys(outcome.rewritten)
 }

@@ -153,14 +153,33 @@ pub spec fn reports_rows(outcome: Outcome, before: [Row], after: [Row]) -> Bool 
     and every row in outcome.new_rows { lists(after, row) }
 }
 
+// The outcome rewrites the version that covered `date`, and then only later ones that are
+// different, in date order. No key comes up twice.
+pub spec fn lists_rows_once(outcome: Outcome, date: Date, before: [Row]) -> Bool {
+  opaque
+  rewritten = outcome.rewritten
+  rewritten.size > 0
+    and (any was in before { is_true_on(was, date) and was.key == rewritten[0].key })
+    and (every row in rewritten[1..] { not lists(before, row) })
+    and is_in_date_order(rewritten)
+    and has_distinct_keys(rewritten + outcome.new_rows)
+}
+
+pub spec fn is_in_date_order(rows: [Row]) -> Bool {
+  every j in 0..rows.size {
+    every i in 0..j { rows[i].valid_from < rows[j].valid_from }
+  }
+}
+
 pub spec fn lists(rows: [Row], row: Row) -> Bool {
   any listed in rows { identical(listed, row) }
 }
 
-// No fact is lost, and the list has just those whose keys are different.
+// No fact is lost, and the list has just those whose keys are different, once each.
 pub spec fn reports_facts(reassigned: [Reassignment], before: [Fact], after: [Fact]) -> Bool {
   opaque
   after.size == before.size
+    and reassigned.all_distinct(move => move.fact)
     and (every i, was in before {
       after[i] == Fact { ..was, key: after[i].key }
         and (after[i].key == was.key or reassigned.has(move_of(was, after[i])))

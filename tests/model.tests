@@ -72,7 +72,9 @@ fn Model.accepts(self, proposed: Change, may_split: Bool) -> Bool {
 type Warehouse { rows: Map<SurrogateKey, Row>, facts: Map<FactId, Fact> = Map() }
 
 fn Warehouse.write(edit self, outcome: Outcome, may_split: Bool) {
-  for row in outcome.rewritten {
+  expect outcome.rewritten.map(row => row.valid_from).is_sorted()
+  for at, row in outcome.rewritten {
+    expect at == 0 or @rows[row.key] != row
     expect may_split or @rows[row.key].valid_to is none
     expect @rows.put(row.key, row) is not none
   }
