@@ -4,9 +4,9 @@
 import time { Date }
 import ./rows { Change, Outcome, Row, SurrogateKey }
 import ./rules {
-  is_in_date_order, lists_rows_once, all_belong_to, all_fit, fits_among, rows_of, has_distinct_keys,
-  has_two_versions_on, is_carried, is_true_on, is_unbroken, keeps_days_before, keeps_versions,
-  lists, reports_rows, takes_effect,
+  is_in_date_order, lists_rows_once, all_belong_to, all_fit, keeps_closed_versions, fits_among,
+  rows_of, has_distinct_keys, has_two_versions_on, is_carried, is_true_on, is_unbroken,
+  keeps_days_before, keeps_versions, lists, reports_rows, takes_effect,
 }
 
 pub proof fn unbroken_rows_never_overlap(rows: [Row]) {
@@ -18,6 +18,15 @@ pub proof fn unbroken_rows_never_overlap(rows: [Row]) {
   }
 
   claim every date: Date { not has_two_versions_on(rows, date) }
+}
+
+// A change in the open version comes after every closed one, so it leaves those alone.
+pub proof fn closed_versions_are_past(date: Date, before: [Row], after: [Row]) {
+  require is_unbroken(before) and keeps_days_before(date, before, after)
+  require any row in before { is_true_on(row, date) and row.valid_to is none }
+  claim keeps_closed_versions(before, after)
+
+  unbroken_rows_never_overlap(before)
 }
 
 pub proof fn group_fits(natural_key: Text, rows: [Row]) {

@@ -4,6 +4,7 @@
 must not panic
 
 import ./splitter { Dimension }
+import ./warehouse
 
 // A join on the surrogate key never finds two rows, of one customer or of two.
 pub proof fn one_version_for_each_key(dimension: Dimension, a: Text, b: Text) {

@@ -91,6 +91,7 @@ pub spec fn all_belong_to(natural_key: Str, rows: [Row]) -> Bool {
 
 // Each version that began before `date` is as it was, except that it ends by that date.
 pub spec fn keeps_days_before(date: Date, before: [Row], after: [Row]) -> Bool {
+  opaque
   every i, row in before {
     end = if is_true_on(row, date) { some(date) } else { row.valid_to }
     row.valid_from >= date or (i < after.size and identical(after[i], Row { ..row, valid_to: end }))

@@ -188,7 +188,14 @@ pub fn Dimension.apply(edit self, change: Change) -> Outcome fails Refusal {
     identical(self, old self)
   }
 
-  @apply_change(change, may_split: false)
+  outcome = @apply_change(change, may_split: false)
+  spec name = change.natural_key
+  proof lemmas.closed_versions_are_past(
+    change.date,
+    (old self).versions_of(name),
+    @versions_of(name),
+  )
+  outcome
 }
 
 // Like `apply`, but also accepts a change that's dated inside a closed version. It cuts that
@@ -252,7 +259,7 @@ pub fn Dimension.key_on(self, natural_key: Str, date: Date) -> SurrogateKey? {
 // Returns a natural key's versions from the earliest to the latest. An unknown key has none.
 pub fn Dimension.versions_of(self, natural_key: Str) -> List<Row> {
   claim result.is_empty() or rules.is_unbroken(result)
-  claim rules.all_belong_to(natural_key, result)
+  claim rules.all_belong_to(natural_key, result) and rules.has_distinct_keys(result)
   claim every date: Date { not rules.has_two_versions_on(result, date) }
 
   history = @histories.get(natural_key) else return []
@@ -262,6 +269,7 @@ pub fn Dimension.versions_of(self, natural_key: Str) -> List<Row> {
 
 // Returns the facts that point to a natural key's versions, in the order they were added.
 pub fn Dimension.facts_of(self, natural_key: Str) -> List<Fact> {
+  claim rules.has_distinct_ids(result)
   claim every fact in result { rules.points_to_its_version(fact, @versions_of(natural_key)) }
 
   history = @histories.get(natural_key) else return []
@@ -288,8 +296,12 @@ pub spec fn Dimension.accepts(self, change: Change, may_split: Bool) -> Bool {
 
 // A fact needs an id that no fact of any natural key has, and a version that covers its date.
 pub spec fn Dimension.accepts_fact(self, fact: Fact) -> Bool {
-  (every natural_key: Text { not rules.has_id(@facts_of(natural_key), fact.id) })
+  not @has_fact(fact.id)
     and any natural_key: Text { rules.points_to_its_version(fact, @versions_of(natural_key)) }
+}
+
+pub spec fn Dimension.has_fact(self, id: FactId) -> Bool {
+  any natural_key: Text { rules.has_id(@facts_of(natural_key), id) }
 }
 
 pub spec fn Dimension.has_key_left(self) -> Bool { Int(@next_key) < Int.max_value() }

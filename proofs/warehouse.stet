@@ -1,0 +1,238 @@
+// The lemmas behind warehouse.stet. Each takes the natural key that a call changed apart from the
+// others.
+
+part of warehouse
+
+proof fn loaded_rows_match(table: RowTable, rows: [Row], dimension: Dimension) {
+  require identical(rows, table.values()) and splitter.is_loaded(rows, dimension)
+  require every key, row in table { row.key == key }
+  claim has_rows_of(table, dimension)
+  claim every name: Text { dimension.facts_of(name).is_empty() }
+
+  prove every name: Text { has_just(table, name, dimension.versions_of(name)) } by {
+    given_rows_match(table, rows, name, dimension.versions_of(name))
+  }
+}
+
+proof fn given_rows_match(table: RowTable, rows: [Row], natural_key: Text, versions: [Row]) {
+  require identical(rows, table.values()) and every key, row in table { row.key == key }
+  require is_permutation(versions, rules.rows_of(natural_key, rows))
+  claim has_just(table, natural_key, versions)
+
+  permutation_has_same_items(versions, rules.rows_of(natural_key, rows))
+  prove every row in rows { identical(table.get(row.key), some(row)) }
+  prove every _, row in table { rules.lists(rows, row) }
+  prove every row in rows { row.natural_key != natural_key or rules.lists(versions, row) }
+  prove every row in versions { rules.lists(rows, row) }
+}
+
+proof fn rows_can_be_written(
+  table: RowTable,
+  change: Change,
+  before: Dimension,
+  after: Dimension,
+  outcome: Outcome,
+) {
+  require has_rows_of(table, before) and splitter.is_applied(change, before, after, outcome)
+  claim can_write(table, outcome)
+  claim every row in outcome.rewritten {
+    table.get(row.key) is some(was) and was.natural_key == change.natural_key
+  }
+
+  earlier = before.versions_of(change.natural_key)
+  prove has_just(table, change.natural_key, earlier)
+  keys_are_below_next(table, before)
+  rewritten_rows_are_found(table, change, earlier, after.versions_of(change.natural_key), outcome)
+}
+
+proof fn keys_are_below_next(table: RowTable, dimension: Dimension) {
+  require has_rows_of(table, dimension)
+  claim every key, _ in table { key < dimension.next_key }
+
+  prove every key, row in table { key < dimension.next_key } by {
+    prove has_just(table, row.natural_key, dimension.versions_of(row.natural_key))
+    prove row.key == key and rules.lists(dimension.versions_of(row.natural_key), row)
+  }
+}
+
+proof fn rewritten_rows_are_found(
+  table: RowTable,
+  change: Change,
+  before: [Row],
+  after: [Row],
+  outcome: Outcome,
+) {
+  require has_just(table, change.natural_key, before)
+  require rules.all_belong_to(change.natural_key, before)
+  require rules.reports_rows(outcome, before, after)
+  require rules.lists_rows_once(outcome, change.date, before)
+  claim rules.has_distinct_keys(outcome.rewritten + outcome.new_rows)
+  claim every row in outcome.rewritten {
+    table.get(row.key) is some(was) and was.natural_key == change.natural_key
+  }
+}
+
+proof fn written_rows_match(
+  table: RowTable,
+  written: RowTable,
+  change: Change,
+  before: Dimension,
+  after: Dimension,
+  outcome: Outcome,
+) {
+  require has_rows_of(table, before) and splitter.is_applied(change, before, after, outcome)
+  require is_written(table, written, outcome.rewritten + outcome.new_rows)
+  claim has_rows_of(written, after)
+
+  rows_can_be_written(table, change, before, after, outcome)
+  prove every name: Text { has_just(written, name, after.versions_of(name)) } by {
+    prove has_just(table, name, before.versions_of(name))
+    if name == change.natural_key {
+      own_rows_match(
+        table,
+        written,
+        name,
+        before.versions_of(name),
+        after.versions_of(name),
+        outcome,
+      )
+    } else {
+      other_rows_match(
+        table,
+        written,
+        name,
+        before.versions_of(name),
+        outcome.rewritten + outcome.new_rows,
+      )
+    }
+  }
+}
+
+proof fn own_rows_match(
+  table: RowTable,
+  written: RowTable,
+  natural_key: Text,
+  before: [Row],
+  after: [Row],
+  outcome: Outcome,
+) {
+  require has_just(table, natural_key, before) and rules.has_distinct_keys(after)
+  require rules.keeps_versions(before, after) and rules.reports_rows(outcome, before, after)
+  require is_written(table, written, outcome.rewritten + outcome.new_rows)
+  claim has_just(written, natural_key, after)
+
+  prove every row in outcome.rewritten + outcome.new_rows { rules.lists(after, row) }
+  prove every row in after {
+    rules.lists(before, row) or rules.lists(outcome.rewritten + outcome.new_rows, row)
+  }
+
+  prove every row in after { identical(written.get(row.key), some(row)) }
+  prove every key, row in table {
+    row.natural_key != natural_key or any now in after { now.key == key }
+  }
+
+  prove every key, row in written {
+    row.natural_key != natural_key or any now in after { now.key == key }
+  }
+}
+
+proof fn other_rows_match(
+  table: RowTable,
+  written: RowTable,
+  natural_key: Text,
+  versions: [Row],
+  rows: [Row],
+) {
+  require has_just(table, natural_key, versions) and rules.all_belong_to(natural_key, versions)
+  require is_written(table, written, rows)
+  require every row in rows {
+    row.natural_key != natural_key
+      and not (table.get(row.key) is some(was) and was.natural_key == natural_key)
+  }
+
+  claim has_just(written, natural_key, versions)
+}
+
+proof fn facts_can_be_moved(
+  table: FactTable,
+  change: Change,
+  before: Dimension,
+  after: Dimension,
+  outcome: Outcome,
+) {
+  require has_facts_of(table, before) and splitter.is_applied(change, before, after, outcome)
+  claim can_move(table, outcome.reassigned)
+
+  own = change.natural_key
+  moved_facts_are_found(table, before.facts_of(own), after.facts_of(own), outcome.reassigned)
+}
+
+proof fn moved_facts_are_found(
+  table: FactTable,
+  before: [Fact],
+  after: [Fact],
+  moves: [Reassignment],
+) {
+  require has_all(table, before) and rules.reports_facts(moves, before, after)
+  claim can_move(table, moves)
+  claim every move in moves { rules.has_id(before, move.fact) }
+  claim every id: FactId { rules.has_id(before, id) == rules.has_id(after, id) }
+}
+
+proof fn moved_facts_match(
+  table: FactTable,
+  moved: FactTable,
+  change: Change,
+  before: Dimension,
+  after: Dimension,
+  outcome: Outcome,
+) {
+  require has_facts_of(table, before) and splitter.is_applied(change, before, after, outcome)
+  require is_moved(table, moved, outcome.reassigned)
+  claim has_facts_of(moved, after)
+
+  own = change.natural_key
+  moves = outcome.reassigned
+  moved_facts_are_found(table, before.facts_of(own), after.facts_of(own), moves)
+  prove every name: Text { has_all(moved, after.facts_of(name)) } by {
+    prove has_all(table, before.facts_of(name))
+    if name == own {
+      own_facts_match(table, moved, before.facts_of(own), after.facts_of(own), moves)
+    } else {
+      proved.one_fact_for_each_id(before, own, name)
+      other_facts_match(table, moved, before.facts_of(name), moves)
+    }
+  }
+
+  prove every name: Text {
+    every id: FactId {
+      rules.has_id(before.facts_of(name), id) == rules.has_id(after.facts_of(name), id)
+    }
+  }
+
+  prove every id, _ in moved { table.has(id) }
+  prove every id, _ in moved { after.has_fact(id) } by { prove before.has_fact(id) }
+}
+
+proof fn own_facts_match(
+  table: FactTable,
+  moved: FactTable,
+  before: [Fact],
+  after: [Fact],
+  moves: [Reassignment],
+) {
+  require has_all(table, before) and rules.has_distinct_ids(before)
+  require rules.reports_facts(moves, before, after) and is_moved(table, moved, moves)
+  claim has_all(moved, after)
+}
+
+proof fn other_facts_match(
+  table: FactTable,
+  moved: FactTable,
+  facts: [Fact],
+  moves: [Reassignment],
+) {
+  require has_all(table, facts) and is_moved(table, moved, moves)
+  require every move in moves { not rules.has_id(facts, move.fact) }
+  claim has_all(moved, facts)
+}

@@ -1,0 +1,138 @@
+// A plain loader that only sees what the package returns, and proofs that its tables stay the same
+// as the package's. This file is only here for its proofs, and users can't import it.
+
+part proofs/warehouse
+
+import ./proved
+import ./rules
+import ./splitter {
+  BadRows, Refusal, Change, Dimension, Fact, FactId, Outcome, Reassignment, Row, SurrogateKey,
+}
+
+pub type RowTable = Map<SurrogateKey, Row>
+pub type FactTable = Map<FactId, Fact>
+
+pub data Warehouse { rows: RowTable, facts: FactTable }
+
+// A statement found no row to update, or a key that it was to insert.
+pub data Conflict {}
+
+// The tables have all of the dimension's rows and facts, and no others.
+pub spec fn Warehouse.mirrors(self, dimension: Dimension) -> Bool {
+  has_rows_of(@rows, dimension) and has_facts_of(@facts, dimension)
+}
+
+spec fn has_rows_of(table: RowTable, dimension: Dimension) -> Bool {
+  opaque
+  every natural_key: Text {
+    has_just(table, natural_key, dimension.versions_of(natural_key))
+  }
+}
+
+// The table has these versions under their keys, and no others of that natural key.
+spec fn has_just(table: RowTable, natural_key: Text, versions: [Row]) -> Bool {
+  opaque
+  (every row in versions { identical(table.get(row.key), some(row)) }) and every key, row in table {
+    row.natural_key != natural_key or (row.key == key and rules.lists(versions, row))
+  }
+}
+
+spec fn has_facts_of(table: FactTable, dimension: Dimension) -> Bool {
+  opaque
+  (every natural_key: Text { has_all(table, dimension.facts_of(natural_key)) })
+    and every id, _ in table { dimension.has_fact(id) }
+}
+
+spec fn has_all(table: FactTable, facts: [Fact]) -> Bool {
+  opaque
+  every fact in facts { table.get(fact.id) == fact }
+}
+
+// Loads a dimension from the rows, before any fact is added.
+pub fn Warehouse.load(self, next_key: SurrogateKey) -> Dimension fails BadRows {
+  proved require @facts.is_empty() and every key, row in @rows { row.key == key }
+  claim if succeeds { @mirrors(result) }
+
+  rows = @rows.values()
+  dimension = Dimension.load(rows, next_key)
+  proof loaded_rows_match(@rows, rows, dimension)
+  dimension
+}
+
+pub fn Warehouse.apply(edit self, edit dimension: Dimension, change: Change, may_split: Bool)
+    fails Refusal | Conflict {
+  proved require @mirrors(dimension)
+  claim succeeds == (old dimension).accepts(change, may_split)
+  claim @mirrors(dimension)
+
+  outcome = if may_split {
+    dimension.apply_splitting_closed(change)
+  } else {
+    dimension.apply(change)
+  }
+
+  proof rows_can_be_written(@rows, change, old dimension, dimension, outcome)
+  proof facts_can_be_moved(@facts, change, old dimension, dimension, outcome)
+  write_rows(edit @rows, outcome)
+  move_facts(edit @facts, outcome.reassigned)
+  proof written_rows_match(old @rows, @rows, change, old dimension, dimension, outcome)
+  proof moved_facts_match(old @facts, @facts, change, old dimension, dimension, outcome)
+}
+
+fn write_rows(edit rows: RowTable, outcome: Outcome) fails Conflict {
+  proved require can_write(rows, outcome)
+  claim succeeds and is_written(old rows, rows, outcome.rewritten + outcome.new_rows)
+
+  for at, row in outcome.rewritten {
+    invariant is_written(old rows, rows, outcome.rewritten[..at])
+
+    if not rows.has(row.key) { fail Conflict {} }
+    rows[row.key] = row
+  }
+
+  for at, row in outcome.new_rows {
+    invariant is_written(old rows, rows, outcome.rewritten + outcome.new_rows[..at])
+
+    if rows.has(row.key) { fail Conflict {} }
+    rows[row.key] = row
+  }
+}
+
+fn move_facts(edit facts: FactTable, moves: [Reassignment]) fails Conflict {
+  proved require can_move(facts, moves)
+  claim succeeds and is_moved(old facts, facts, moves)
+
+  for at, move in moves {
+    invariant is_moved(old facts, facts, moves[..at])
+
+    edit fact = facts.get(move.fact) else fail Conflict {}
+    if fact.key != move.from { fail Conflict {} }
+    fact.key = move.to
+  }
+}
+
+spec fn can_write(rows: RowTable, outcome: Outcome) -> Bool {
+  rules.has_distinct_keys(outcome.rewritten + outcome.new_rows)
+    and (every row in outcome.rewritten { rows.has(row.key) })
+    and every row in outcome.new_rows { not rows.has(row.key) }
+}
+
+spec fn is_written(before: RowTable, after: RowTable, written: [Row]) -> Bool {
+  (every row in written { identical(after.get(row.key), some(row)) }) and every key: SurrogateKey {
+    identical(after.get(key), before.get(key)) or any row in written { row.key == key }
+  }
+}
+
+spec fn can_move(facts: FactTable, moves: [Reassignment]) -> Bool {
+  moves.all_distinct(move => move.fact)
+    and every move in moves { facts.get(move.fact) is some(fact) and fact.key == move.from }
+}
+
+spec fn is_moved(before: FactTable, after: FactTable, moves: [Reassignment]) -> Bool {
+  (every move in moves {
+    before.get(move.fact) is some(was) and after.get(move.fact) == Fact { ..was, key: move.to }
+  })
+    and every id: FactId {
+      after.get(id) == before.get(id) or any move in moves { move.fact == id }
+    }
+}
