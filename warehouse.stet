@@ -3,10 +3,12 @@
 
 part proofs/warehouse
 
+import time { Date }
 import ./proved
 import ./rules
 import ./splitter {
-  BadRows, Refusal, Change, Dimension, Fact, FactId, Outcome, Reassignment, Row, SurrogateKey,
+  BadFact, BadRows, Refusal, Change, Dimension, Fact, FactId, Outcome, Reassignment, Row,
+  SurrogateKey,
 }
 
 pub type RowTable = Map<SurrogateKey, Row>
@@ -77,6 +79,37 @@ pub fn Warehouse.apply(edit self, edit dimension: Dimension, change: Change, may
   move_facts(edit @facts, outcome.reassigned)
   proof written_rows_match(old @rows, @rows, change, old dimension, dimension, outcome)
   proof moved_facts_match(old @facts, @facts, change, old dimension, dimension, outcome)
+}
+
+pub fn Warehouse.add_member(
+  edit self,
+  edit dimension: Dimension,
+  natural_key: Text,
+  date: Date,
+  attributes: Map<Text, Text>,
+) fails Refusal | Conflict {
+  proved require @mirrors(dimension)
+  claim @mirrors(dimension) and not fails Conflict
+
+  first = dimension.add_member(natural_key, date, attributes)
+  proof keys_are_below_next(@rows, old dimension)
+  outcome = Outcome { new_rows: [first] }
+  write_rows(edit @rows, outcome)
+  proof new_member_matches(old @rows, @rows, outcome.new_rows[0], old dimension, dimension)
+  proof same_facts_match(@facts, old dimension, dimension)
+}
+
+pub fn Warehouse.add_fact(edit self, edit dimension: Dimension, fact: Fact)
+    fails BadFact | Conflict {
+  proved require @mirrors(dimension)
+  claim @mirrors(dimension) and not fails Conflict
+
+  dimension.add_fact(fact)
+  prove not @facts.has(fact.id) by { unfold has_facts_of(@facts, old dimension) }
+  if @facts.has(fact.id) { fail Conflict {} }
+  @facts[fact.id] = fact
+  proof same_rows_match(@rows, old dimension, dimension)
+  proof new_fact_matches(old @facts, @facts, fact, old dimension, dimension)
 }
 
 fn write_rows(edit rows: RowTable, outcome: Outcome) fails Conflict {

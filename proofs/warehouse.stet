@@ -236,3 +236,68 @@ proof fn other_facts_match(
   require every move in moves { not rules.has_id(facts, move.fact) }
   claim has_all(moved, facts)
 }
+
+proof fn new_member_matches(
+  table: RowTable,
+  written: RowTable,
+  first: Row,
+  before: Dimension,
+  after: Dimension,
+) {
+  require has_rows_of(table, before) and not table.has(first.key)
+  require is_written(table, written, [first])
+  require before.versions_of(first.natural_key).is_empty()
+  require identical(after.versions_of(first.natural_key), [first])
+  require splitter.keeps_others(first.natural_key, before, after)
+  claim has_rows_of(written, after)
+
+  prove every name: Text { has_just(written, name, after.versions_of(name)) } by {
+    prove has_just(table, name, before.versions_of(name))
+    if name == first.natural_key {
+      own_rows_match(table, written, name, [], [first], Outcome { new_rows: [first] })
+    } else {
+      other_rows_match(table, written, name, before.versions_of(name), [first])
+    }
+  }
+}
+
+proof fn same_facts_match(table: FactTable, before: Dimension, after: Dimension) {
+  require has_facts_of(table, before)
+  require every name: Text { after.facts_of(name) == before.facts_of(name) }
+  claim has_facts_of(table, after)
+}
+
+proof fn same_rows_match(table: RowTable, before: Dimension, after: Dimension) {
+  require has_rows_of(table, before)
+  require every name: Text { identical(after.versions_of(name), before.versions_of(name)) }
+  claim has_rows_of(table, after)
+}
+
+proof fn new_fact_matches(
+  table: FactTable,
+  written: FactTable,
+  fact: Fact,
+  before: Dimension,
+  after: Dimension,
+) {
+  require has_facts_of(table, before) and not table.has(fact.id)
+  require every id: FactId {
+    written.get(id) == if id == fact.id { some(fact) } else { table.get(id) }
+  }
+
+  require any name: Text { after.facts_of(name) == before.facts_of(name) + [fact] }
+  require every name: Text {
+    after.facts_of(name) == before.facts_of(name)
+      or after.facts_of(name) == before.facts_of(name) + [fact]
+  }
+
+  claim has_facts_of(written, after)
+
+  prove every name: Text { has_all(written, after.facts_of(name)) } by {
+    prove has_all(table, before.facts_of(name))
+    prove has_all(written, before.facts_of(name))
+  }
+
+  prove after.has_fact(fact.id)
+  prove every id, _ in table { after.has_fact(id) } by { prove before.has_fact(id) }
+}

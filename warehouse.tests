@@ -1,0 +1,14 @@
+import ./tests/helpers { ann_rows, change, day, fact, key }
+
+// The claims say nothing unless a warehouse can start out as a mirror, and go on from there.
+test "the proved loader follows a dimension through each kind of call" {
+  var warehouse = Warehouse { rows: Map.of(ann_rows(), row => (row.key, row)), facts: Map() }
+  var dimension = warehouse.load(key(10))
+  warehouse.add_fact(edit dimension, fact(1, "03-20", 1))
+  warehouse.apply(edit dimension, change("03-10", "region", "North"), may_split: true)
+  warehouse.add_member(edit dimension, "bob", day("09-01"), Map())
+
+  rows = warehouse.rows.values().sorted_by(row => row.valid_from)
+  expect rows == dimension.versions_of("ann") + dimension.versions_of("bob")
+  expect warehouse.facts.values() == [fact(1, "03-20", 10)]
+}
