@@ -170,6 +170,7 @@ pub fn History.apply(edit self, position: Size, change: Change, new_key: Surroga
   claim rules.all_belong_to(change.natural_key, result.new_rows)
   claim rules.keeps_days_before(change.date, before, @rows())
   claim rules.takes_effect(change, before, @rows())
+  claim rules.fills_in_changed(change, before, @rows())
   claim rules.reports_rows(result, before, @rows())
   claim rules.lists_rows_once(result, change.date, before)
   claim rules.reports_facts(result.reassigned, (old self).facts(), @facts())
@@ -228,6 +229,10 @@ fn History.carry_forward(edit self, position: Size, values: Map<Text, Text?>) ->
       before[later - 1].attributes.get(name) == origin.attributes.get(name)
     }
 
+    prove if carried.is_empty() {
+      every i in later..before.size { rules.is_marked(values, before, position, i, before[i]) }
+    }
+
     if carried.is_empty() { break }
 
     row = @row_at(later)
@@ -239,6 +244,7 @@ fn History.carry_forward(edit self, position: Size, values: Map<Text, Text?>) ->
     }
 
     prove rules.is_carried(values, before, position, later, revised)
+    prove rules.is_marked(values, before, position, later, revised)
 
     spec arriving = carried
     carried.retain((name, _) => not row.changes(name, origin))
@@ -254,6 +260,7 @@ fn History.carry_forward(edit self, position: Size, values: Map<Text, Text?>) ->
     }
 
     prove rules.is_carried(values, before, position, later, @row_at(later))
+    prove rules.is_marked(values, before, position, later, @row_at(later))
   }
 
   altered

@@ -4,9 +4,9 @@
 import time { Date }
 import ./rows { Change, Outcome, Row, SurrogateKey }
 import ./rules {
-  is_in_date_order, lists_rows_once, all_belong_to, all_fit, keeps_closed_versions, fits_among,
-  rows_of, has_distinct_keys, has_two_versions_on, is_carried, is_true_on, is_unbroken,
-  keeps_days_before, keeps_versions, lists, reports_rows, takes_effect,
+  is_in_date_order, lists_rows_once, all_belong_to, all_fit, is_named, is_marked, fills_in_changed,
+  keeps_closed_versions, fits_among, rows_of, has_distinct_keys, has_two_versions_on, is_carried,
+  is_true_on, is_unbroken, keeps_days_before, keeps_versions, lists, reports_rows, takes_effect,
 }
 
 pub proof fn unbroken_rows_never_overlap(rows: [Row]) {
@@ -78,6 +78,7 @@ pub spec fn is_carried_until(
       if first < i < end {
         after[i].has_place_of(before[i])
           and is_carried(values, before, first, i, after[i])
+          and is_marked(values, before, first, i, after[i])
           and (identical(after[i], before[i]) or lists(altered, after[i]))
       } else {
         identical(after[i], before[i])
@@ -137,12 +138,14 @@ pub proof fn rewriting_is_right(
   require after.size == before.size and is_revised(position, after[position], middle, after)
   require after[position].has_place_of(before[position])
   require is_carried(change.values, before, position, position, after[position])
+  require is_named(change, before[position], after[position])
   require identical(outcome.rewritten, [after[position]] + carried) and outcome.new_rows.size == 0
   claim keeps_versions(before, after)
   claim all_belong_to(change.natural_key, after)
   claim all_belong_to(change.natural_key, outcome.rewritten)
   claim keeps_days_before(change.date, before, after)
   claim takes_effect(change, before, after)
+  claim fills_in_changed(change, before, after)
   claim reports_rows(outcome, before, after)
   claim every key: SurrogateKey { adds_only(key, false, outcome, before, after) }
 
@@ -167,6 +170,7 @@ pub proof fn cutting_is_right(
   require after[position + 1].valid_from == change.date
   require after[position + 1].valid_to == before[position].valid_to
   require is_carried(change.values, before, position, position, after[position + 1])
+  require is_named(change, before[position], after[position + 1])
   require identical(outcome.rewritten, [after[position]] + carried)
   require identical(outcome.new_rows, [after[position + 1]])
   claim keeps_versions(before, after)
@@ -174,6 +178,7 @@ pub proof fn cutting_is_right(
   claim all_belong_to(change.natural_key, outcome.rewritten)
   claim keeps_days_before(change.date, before, after)
   claim takes_effect(change, before, after)
+  claim fills_in_changed(change, before, after)
   claim reports_rows(outcome, before, after)
   claim adds_only(after[position + 1].key, true, outcome, before, after)
 

@@ -41,6 +41,10 @@ pub fn Row.with_values(self, values: Map<Text, Text?>) -> Row {
       == if values.get(name) is some(value) { value } else { @attributes.get(name) }
   }
 
+  claim every name: Text {
+    result.changed.has(name) == (@changed.has(name) or values.has(name))
+  }
+
   var row = copy self
   for name, value in values {
     row.set(name, value)
@@ -65,6 +69,12 @@ pub fn Row.with_carried(self, values: Map<Text, Text?>, origin: Row) -> Row {
       } else {
         @attributes.get(name)
       }
+  }
+
+  claim every name: Text {
+    is_hidden =
+      values.get(name) is some(value) and @changes(name, origin) and @attributes.get(name) == value
+    result.changed.has(name) == (@changed.has(name) or is_hidden)
   }
 
   var row = copy self

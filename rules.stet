@@ -125,6 +125,48 @@ pub spec fn is_carried(
   }
 }
 
+// `revised` is a version after `first`. It keeps its `changed`, and gains an attribute only if it's
+// the next to change that, to the very value that's carried up to it.
+pub spec fn is_marked(
+  values: Map<Text, Text?>,
+  rows: [Row],
+  first: Int,
+  i: Int,
+  revised: Row,
+) -> Bool {
+  opaque
+  0 <= i < rows.size and every name: Text {
+    is_next = is_steady(rows, first, i - 1, name) and not is_steady(rows, first, i, name)
+    revised.changed.has(name)
+      == (rows[i].changed.has(name)
+        or (is_next and values.get(name) is some(value) and rows[i].attributes.get(name) == value))
+  }
+}
+
+// The version that begins on the change's date has the change's attributes in `changed`, along with
+// any that it had if it began there already.
+pub spec fn is_named(change: Change, was: Row, revised: Row) -> Bool {
+  every name: Text {
+    revised.changed.has(name)
+      == (change.values.has(name) or (was.valid_from == change.date and was.changed.has(name)))
+  }
+}
+
+// What a change does to `changed`, from its date on.
+pub spec fn fills_in_changed(change: Change, before: [Row], after: [Row]) -> Bool {
+  opaque
+  every first, row in before {
+    if is_true_on(row, change.date) {
+      added = Int(row.valid_from < change.date)
+      after.size == before.size + added
+        and is_named(change, row, after[first + added])
+        and every i in first + 1..before.size {
+          is_marked(change.values, before, first, i, after[i + added])
+        }
+    }
+  }
+}
+
 // From the change's date on, each of its values holds until that attribute's next change, and every
 // other value is as it was.
 pub spec fn takes_effect(change: Change, before: [Row], after: [Row]) -> Bool {

@@ -318,6 +318,7 @@ pub spec fn is_applied(
   rules.keeps_versions(earlier, now)
     and rules.keeps_days_before(change.date, earlier, now)
     and rules.takes_effect(change, earlier, now)
+    and rules.fills_in_changed(change, earlier, now)
     and rules.reports_rows(outcome, earlier, now)
     and rules.lists_rows_once(outcome, change.date, earlier)
     and rules.all_belong_to(change.natural_key, outcome.rewritten)

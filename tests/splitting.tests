@@ -93,3 +93,19 @@ test "applying a change again leaves everything as it was" {
   expect dimension.apply_splitting_closed(late) == Outcome { rewritten: [once[1]] }
   expect dimension.versions_of("ann") == once and dimension.next_key == key(11)
 }
+
+test "a rewritten version keeps the attributes that it had in `changed`" {
+  var dimension = ann()
+  _ = dimension.apply(change("09-01", "region", "West"))
+  _ = dimension.apply(change("09-01", "tier", "silver"))
+  _ = dimension.apply_splitting_closed(change("03-10", "city", "Oslo"))
+  expect dimension.versions_of("ann")[4].changed == Set.of(["region", "tier"])
+}
+
+test "the later part of a cut doesn't inherit `changed`, so a correction is carried through it" {
+  var dimension = ann()
+  _ = dimension.apply(change("08-01", "region", "South"))
+  _ = dimension.apply(change("10-01", "tier", "silver"))
+  _ = dimension.apply_splitting_closed(change("09-01", "region", "North"))
+  expect dimension.versions_of("ann")[5].attributes["region"] == "North"
+}
