@@ -3,7 +3,12 @@
 // This is here and not in splitter.stet, so that a user's build doesn't have to repeat the proofs.
 must not panic
 
-import ./splitter { Dimension }
+part proofs/changes
+
+import time { Date }
+import ./lemmas
+import ./rules
+import ./splitter { Change, Dimension, Outcome, Refusal, Row }
 import ./warehouse
 
 // A join on the surrogate key never finds two rows, of one customer or of two.
@@ -19,4 +24,64 @@ pub proof fn one_fact_for_each_id(dimension: Dimension, a: Text, b: Text) {
   claim every i, fact in dimension.facts_of(a) {
     every j, other in dimension.facts_of(b) { fact.id != other.id or (a == b and i == j) }
   }
+}
+
+// The versions show each attribute changing on just the dates that they did, and on the date of a
+// change that names it. So no change is forgotten, and none is made up.
+pub proof fn changes_are_remembered(
+  change: Change,
+  before: Dimension,
+  after: Dimension,
+  outcome: Outcome,
+  date: Date,
+  name: Text,
+) {
+  require splitter.is_applied(change, before, after, outcome)
+  require before.accepts(change, may_split: true)
+  claim rules.changes_on(after.versions_of(change.natural_key), date, name)
+    == (rules.changes_on(before.versions_of(change.natural_key), date, name)
+      or (date == change.date and change.values.has(name)))
+
+  own = change.natural_key
+  rows_remember(change, before.versions_of(own), after.versions_of(own), date, name)
+}
+
+// A change is followed by any number of corrections that are dated before it. An attribute that it
+// named still has its value on its date, and is as it left it on every day after that.
+pub fn corrections_never_undo_a_change(
+  edit dimension: Dimension,
+  change: Change,
+  name: Text,
+  corrections: [Change],
+) -> ProofOnly<Bool> fails Refusal {
+  proved require change.values.has(name)
+  proved require every correction in corrections { correction.date < change.date }
+  claim if succeeds { result }
+
+  spec own = change.natural_key
+  _ = dimension.apply_splitting_closed(change)
+  spec changed = dimension.versions_of(own)
+  proof change_is_shown(change, (old dimension).versions_of(own), changed, name)
+  for correction in corrections {
+    invariant rules.changes_on(dimension.versions_of(own), change.date, name)
+    invariant rules.keeps_values_from(change.date, name, changed, dimension.versions_of(own))
+
+    spec before = dimension
+    outcome = dimension.apply_splitting_closed(correction) catch _ { continue }
+    proof later_change_is_spared(correction, before, dimension, outcome, own, change.date, name)
+    proof kept_values_add_up(
+      change.date,
+      name,
+      changed,
+      before.versions_of(own),
+      dimension.versions_of(own),
+    )
+  }
+
+  spec now = dimension.versions_of(own)
+  proof kept_value_is_on_its_date(change.date, name, change.values[name], changed, now)
+  proof_only(
+    rules.has_value_on(now, change.date, name, change.values[name])
+      and rules.keeps_values_from(change.date, name, changed, now),
+  )
 }

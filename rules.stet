@@ -184,6 +184,35 @@ pub spec fn takes_effect(change: Change, before: [Row], after: [Row]) -> Bool {
   }
 }
 
+// A version begins on `date` and changes the attribute, as its values or its `changed` show.
+pub spec fn changes_on(rows: [Row], date: Date, name: Text) -> Bool {
+  opaque
+  any i in 0..rows.size { rows[i].valid_from == date and changes_at(rows, i, name) }
+}
+
+pub spec fn changes_at(rows: [Row], i: Int, name: Text) -> Bool {
+  0 <= i < rows.size
+    and (i == 0
+      or rows[i].changed.has(name)
+      or rows[i].attributes.get(name) != rows[i - 1].attributes.get(name))
+}
+
+// On `date` the attribute has this value, where none is NULL.
+pub spec fn has_value_on(rows: [Row], date: Date, name: Text, value: Text?) -> Bool {
+  opaque
+  any row in rows { is_true_on(row, date) and row.attributes.get(name) == value }
+}
+
+// On every day from `date` on, the attribute has the value that it had.
+pub spec fn keeps_values_from(date: Date, name: Text, before: [Row], after: [Row]) -> Bool {
+  opaque
+  every day: Date {
+    every value: Text? {
+      day < date or has_value_on(after, day, name, value) == has_value_on(before, day, name, value)
+    }
+  }
+}
+
 // The outcome has every version that's new or different, as it now is.
 pub spec fn reports_rows(outcome: Outcome, before: [Row], after: [Row]) -> Bool {
   opaque
