@@ -84,7 +84,6 @@ fn natural_keys_of(versions: [Row], next_key: SurrogateKey) -> Map<SurrogateKey,
 
   var natural_keys = Map<SurrogateKey, Text>()
   for at, row in versions {
-    invariant rules.has_distinct_keys(versions[..at])
     invariant every done in versions[..at] { natural_keys.get(done.key) == done.natural_key }
     invariant every key, name in natural_keys {
       any done in versions[..at] { done.key == key and done.natural_key == name }
@@ -237,9 +236,7 @@ fn Dimension.apply_change(edit self, change: Change, may_split: Bool) -> Outcome
   }
 
   prove every was in history.rows() { @natural_keys.get(was.key) == change.natural_key }
-  outcome = history.apply(position, change, new_key)
-  prove every now in history.rows() { @natural_keys.get(now.key) == change.natural_key }
-  outcome
+  history.apply(position, change, new_key)
 }
 
 fn key_after(key: SurrogateKey) -> SurrogateKey? { SurrogateKey(try Int(key).checked_add(1)) }

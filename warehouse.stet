@@ -105,7 +105,6 @@ pub fn Warehouse.add_fact(edit self, edit dimension: Dimension, fact: Fact)
   claim @mirrors(dimension) and not fails Conflict
 
   dimension.add_fact(fact)
-  prove not @facts.has(fact.id) by { unfold has_facts_of(@facts, old dimension) }
   if @facts.has(fact.id) { fail Conflict {} }
   @facts[fact.id] = fact
   proof same_rows_match(@rows, old dimension, dimension)

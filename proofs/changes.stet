@@ -61,7 +61,6 @@ proof fn step_is_at(first: Int, name: Text, change: Change, before: [Row], after
     after[i + added].valid_from == before[i].valid_from
       and rules.changes_at(after, i + added, name) == rules.changes_at(before, i, name)
   } by {
-    prove rules.is_marked(change.values, before, first, i, after[i + added])
     carrying_hides_no_change(
       change.values,
       before,
@@ -74,6 +73,7 @@ proof fn step_is_at(first: Int, name: Text, change: Change, before: [Row], after
   }
 }
 
+// Where carrying a value makes two neighbours equal, `changed` takes over from their difference.
 proof fn carrying_hides_no_change(
   values: Map<Text, Text?>,
   rows: [Row],
@@ -113,12 +113,6 @@ proof fn positions_remember(
   require is_step_at(first, name, change, before, after)
   claim rules.changes_on(after, date, name)
     == (rules.changes_on(before, date, name) or (date == change.date and change.values.has(name)))
-
-  added = Int(before[first].valid_from < change.date)
-  prove every i in first + added + 1..after.size {
-    after[i].valid_from == before[i - added].valid_from
-      and rules.changes_at(after, i, name) == rules.changes_at(before, i - added, name)
-  }
 }
 
 proof fn change_is_shown(change: Change, before: [Row], after: [Row], name: Text) {
@@ -177,10 +171,11 @@ proof fn later_values_stay(
   claim rules.keeps_values_from(date, name, before, after)
 
   lemmas.unbroken_rows_never_overlap(before)
-  lemmas.unbroken_rows_never_overlap(after)
   added = Int(before[first].valid_from < correction.date)
   if before.find_where(row => row.valid_from == date) is some(stop) {
     prove first < stop and rules.changes_at(before, stop, name)
+
+    // The correction is carried no further than the version that has the later change.
     prove every i in stop..before.size { not rules.is_steady(before, first, i, name) }
     same_tails(before, stop, after, stop + added, name)
   }

@@ -18,12 +18,6 @@ proof fn given_rows_match(table: RowTable, rows: [Row], natural_key: Text, versi
   require identical(rows, table.values()) and every key, row in table { row.key == key }
   require is_permutation(versions, rules.rows_of(natural_key, rows))
   claim has_just(table, natural_key, versions)
-
-  permutation_has_same_items(versions, rules.rows_of(natural_key, rows))
-  prove every row in rows { identical(table.get(row.key), some(row)) }
-  prove every _, row in table { rules.lists(rows, row) }
-  prove every row in rows { row.natural_key != natural_key or rules.lists(versions, row) }
-  prove every row in versions { rules.lists(rows, row) }
 }
 
 proof fn rows_can_be_written(
@@ -40,7 +34,6 @@ proof fn rows_can_be_written(
   }
 
   earlier = before.versions_of(change.natural_key)
-  prove has_just(table, change.natural_key, earlier)
   keys_are_below_next(table, before)
   rewritten_rows_are_found(table, change, earlier, after.versions_of(change.natural_key), outcome)
 }
@@ -86,7 +79,6 @@ proof fn written_rows_match(
 
   rows_can_be_written(table, change, before, after, outcome)
   prove every name: Text { has_just(written, name, after.versions_of(name)) } by {
-    prove has_just(table, name, before.versions_of(name))
     if name == change.natural_key {
       own_rows_match(
         table,
@@ -122,18 +114,7 @@ proof fn own_rows_match(
   claim has_just(written, natural_key, after)
 
   prove every row in outcome.rewritten + outcome.new_rows { rules.lists(after, row) }
-  prove every row in after {
-    rules.lists(before, row) or rules.lists(outcome.rewritten + outcome.new_rows, row)
-  }
-
   prove every row in after { identical(written.get(row.key), some(row)) }
-  prove every key, row in table {
-    row.natural_key != natural_key or any now in after { now.key == key }
-  }
-
-  prove every key, row in written {
-    row.natural_key != natural_key or any now in after { now.key == key }
-  }
 }
 
 proof fn other_rows_match(
@@ -195,7 +176,6 @@ proof fn moved_facts_match(
   moves = outcome.reassigned
   moved_facts_are_found(table, before.facts_of(own), after.facts_of(own), moves)
   prove every name: Text { has_all(moved, after.facts_of(name)) } by {
-    prove has_all(table, before.facts_of(name))
     if name == own {
       own_facts_match(table, moved, before.facts_of(own), after.facts_of(own), moves)
     } else {
@@ -210,7 +190,6 @@ proof fn moved_facts_match(
     }
   }
 
-  prove every id, _ in moved { table.has(id) }
   prove every id, _ in moved { after.has_fact(id) } by { prove before.has_fact(id) }
 }
 
@@ -252,7 +231,6 @@ proof fn new_member_matches(
   claim has_rows_of(written, after)
 
   prove every name: Text { has_just(written, name, after.versions_of(name)) } by {
-    prove has_just(table, name, before.versions_of(name))
     if name == first.natural_key {
       own_rows_match(table, written, name, [], [first], Outcome { new_rows: [first] })
     } else {
@@ -295,9 +273,7 @@ proof fn new_fact_matches(
 
   prove every name: Text { has_all(written, after.facts_of(name)) } by {
     prove has_all(table, before.facts_of(name))
-    prove has_all(written, before.facts_of(name))
   }
 
-  prove after.has_fact(fact.id)
   prove every id, _ in table { after.has_fact(id) } by { prove before.has_fact(id) }
 }
