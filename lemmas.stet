@@ -4,9 +4,9 @@
 import time { Date }
 import ./rows { Change, Outcome, Row, SurrogateKey }
 import ./rules {
-  is_in_date_order, lists_rows_once, all_belong_to, all_fit, is_named, is_marked, fills_in_changed,
-  keeps_closed_versions, fits_among, rows_of, has_distinct_keys, has_two_versions_on, is_carried,
-  is_true_on, is_unbroken, keeps_days_before, keeps_versions, lists, reports_rows, takes_effect,
+  all_belong_to, all_fit, fills_in_changed, fits_among, has_distinct_keys, has_two_versions_on,
+  is_carried, is_in_date_order, is_marked, is_named, is_true_on, is_unbroken, keeps_closed_versions,
+  keeps_days_before, keeps_versions, lists, lists_rows_once, reports_rows, rows_of, takes_effect,
 }
 
 pub proof fn unbroken_rows_never_overlap(rows: [Row]) {

@@ -7,7 +7,7 @@ import time { Date }
 import ./proved
 import ./rules
 import ./splitter {
-  BadFact, BadRows, Refusal, Change, Dimension, Fact, FactId, Outcome, Reassignment, Row,
+  BadFact, BadRows, Change, Dimension, Fact, FactId, Outcome, Reassignment, Refusal, Row,
   SurrogateKey,
 }
 
@@ -61,6 +61,7 @@ pub fn Warehouse.load(self, next_key: SurrogateKey) -> Dimension fails BadRows {
   dimension
 }
 
+// Applies a change, and writes its outcome in the order that README.md gives.
 pub fn Warehouse.apply(edit self, edit dimension: Dimension, change: Change, may_split: Bool)
     fails Refusal | Conflict {
   proved require @mirrors(dimension)
@@ -89,6 +90,8 @@ pub fn Warehouse.add_member(
   attributes: Map<Text, Text>,
 ) fails Refusal | Conflict {
   proved require @mirrors(dimension)
+  claim succeeds
+    == ((old dimension).versions_of(natural_key).is_empty() and (old dimension).has_key_left())
   claim @mirrors(dimension) and not fails Conflict
 
   first = dimension.add_member(natural_key, date, attributes)
@@ -102,6 +105,7 @@ pub fn Warehouse.add_member(
 pub fn Warehouse.add_fact(edit self, edit dimension: Dimension, fact: Fact)
     fails BadFact | Conflict {
   proved require @mirrors(dimension)
+  claim succeeds == (old dimension).accepts_fact(fact)
   claim @mirrors(dimension) and not fails Conflict
 
   dimension.add_fact(fact)

@@ -6,6 +6,7 @@ test "the proved loader follows a dimension through each kind of call" {
   var dimension = warehouse.load(key(10))
   warehouse.add_fact(edit dimension, fact(1, "03-20", 1))
   warehouse.apply(edit dimension, change("03-10", "region", "North"), may_split: true)
+  warehouse.apply(edit dimension, change("08-01", "tier", none), may_split: false)
   warehouse.add_member(edit dimension, "bob", day("09-01"), Map())
 
   rows = warehouse.rows.values().sorted_by(row => row.valid_from)
