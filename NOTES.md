@@ -17,6 +17,7 @@
 5. A refused call changes nothing.
 6. A correction never alters what was true before its date, and never undoes a later change.
 7. A loader that applies what's returned ends up with exactly the package's rows and facts.
+8. A fact's id is unique in the whole `Dimension`.
 
 ## Other rules
 - A change for an unknown natural key is refused, and so is one dated before the first version. Only
@@ -29,5 +30,4 @@
 - Natural keys, attribute names and values are compared exactly, including case and spaces.
 - An outcome always lists the version that covered the change's date as rewritten. It lists a later
   one only if that differs, which may be just in `changed`.
-- A fact's id has to be unique in the whole `Dimension`.
 - The last surrogate key is one below the largest Int. After that, a call that needs one is refused.
