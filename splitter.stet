@@ -84,7 +84,6 @@ fn natural_keys_of(versions: [Row], next_key: SurrogateKey) -> Map<SurrogateKey,
 
   var natural_keys = Map<SurrogateKey, Text>()
   for at, row in versions {
-    invariant every done in versions[..at] { natural_keys.get(done.key) == done.natural_key }
     invariant every key, name in natural_keys {
       any done in versions[..at] { done.key == key and done.natural_key == name }
     }

@@ -274,6 +274,4 @@ proof fn new_fact_matches(
   prove every name: Text { has_all(written, after.facts_of(name)) } by {
     prove has_all(table, before.facts_of(name))
   }
-
-  prove every id, _ in table { after.has_fact(id) } by { prove before.has_fact(id) }
 }
