@@ -19,7 +19,8 @@ pub type Refusal = rows.Refusal
 pub type BadRows = rows.BadRows
 pub type BadFact = rows.BadFact
 
-pub type Dimension {
+// It's unique because a copy would give out the same keys as the original.
+pub unique type Dimension {
   histories: Map<Text, History>,
   natural_keys: Map<SurrogateKey, Text>,
   fact_ids: Set<FactId> = Set(),
