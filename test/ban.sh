@@ -1,22 +1,20 @@
 #!/bin/sh
-# A warehouse that bans splitting can still build a loader, but not one that splits.
+# A warehouse that bans splitting as README.md says can still build a loader, but not one that splits.
 set -e
 
 package=$PWD
 work=$(mktemp -d)
 trap 'rm -rf "$work"' EXIT
 cd "$work"
-mkdir src
+mkdir -p src/backfill
 
 head -n 1 "$package/package.stet" > package.stet
-cat >> package.stet <<'END'
+echo >> package.stet
+sed -n '/^    limits/,/^$/s/^    //p' "$package/README.md" >> package.stet
 
-limits src/main.stet
-  nobody may use warehouse/splitter.Dimension.apply_splitting_closed
-END
-
+# Writes a loader to the file $1, which calls the method $2.
 write_loader() {
-  cat > src/main.stet <<END
+  cat > "$1" <<END
 import time { Date }
 import warehouse/splitter { Change, Dimension, SurrogateKey }
 
@@ -25,19 +23,27 @@ fn main() {
   date = Date { year: 2026, month: 1, day: 1 }
   _ = customers.add_member("ann", date, Map())
   change = Change { natural_key: "ann", date, values: Map.of_pairs([("region", "West")]) }
-  _ = customers.$1(change)
+  _ = customers.$2(change)
 }
 END
 }
 
-write_loader apply
-stet add "$package" warehouse/splitter
-stet build
-tmp/main
+# The program $1 builds until it splits, and then it's refused with the words $2.
+expect_ban() {
+  write_loader "$1" apply
+  stet build "$1" -o tmp/loader
+  tmp/loader
 
-write_loader apply_splitting_closed
-if stet build > refusal.txt 2>&1; then
-  echo "a loader that splits was built despite the ban" >&2
-  exit 1
-fi
-grep "apply_splitting_closed, which nobody may use" refusal.txt
+  write_loader "$1" apply_splitting_closed
+  if stet build "$1" -o tmp/loader > refusal.txt 2>&1; then
+    echo "$1 splits, and was built despite the ban" >&2
+    exit 1
+  fi
+  grep "$2" refusal.txt
+  write_loader "$1" apply
+}
+
+write_loader src/main.stet apply
+stet add "$package" warehouse/splitter
+expect_ban src/main.stet "apply_splitting_closed, which nobody may use"
+expect_ban src/backfill/main.stet "apply_splitting_closed, which nobody may use"
