@@ -6,7 +6,7 @@ package=$PWD
 work=$(mktemp -d)
 trap 'rm -rf "$work"' EXIT
 cd "$work"
-mkdir -p src/backfill
+mkdir -p src/backfill tools
 
 head -n 1 "$package/package.stet" > package.stet
 echo >> package.stet
@@ -45,5 +45,8 @@ expect_ban() {
 
 write_loader src/main.stet apply
 stet add "$package" warehouse/splitter
-expect_ban src/main.stet "apply_splitting_closed, which nobody may use"
-expect_ban src/backfill/main.stet "apply_splitting_closed, which nobody may use"
+
+# Stet builds a main from any file, inside src/ or not.
+for program in src/main.stet src/backfill/main.stet src/repair.stet tools/repair.stet; do
+  expect_ban $program "apply_splitting_closed, which nobody may use"
+done
