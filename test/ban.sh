@@ -50,3 +50,16 @@ stet add "$package" warehouse/splitter
 for program in src/main.stet src/backfill/main.stet src/repair.stet tools/repair.stet; do
   expect_ban $program "apply_splitting_closed, which nobody may use"
 done
+
+cp package.stet banning.txt
+
+# It's a marked opt-out, so a warehouse that bans all of those needn't name it.
+sed 's/nobody may use .*/nobody may use other opt-outs/' banning.txt > package.stet
+expect_ban src/main.stet "other opt-outs. refuses .*apply_splitting_closed"
+
+# One module can be allowed to split.
+sed 's|nobody|only src/corrections|' banning.txt > package.stet
+write_loader src/corrections.stet apply_splitting_closed
+stet build src/corrections.stet -o tmp/loader
+tmp/loader
+expect_ban src/main.stet "apply_splitting_closed, which only src/corrections may use"
