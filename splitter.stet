@@ -181,6 +181,7 @@ pub fn Dimension.add_fact(edit self, fact: Fact) fails BadFact {
 // one. A change that's dated on the open version's first day rewrites it instead.
 pub fn Dimension.apply(edit self, change: Change) -> Outcome fails Refusal {
   claim succeeds == (old self).accepts(change, may_split: false)
+  claim if fails reason { (old self).has_grounds(reason, change, may_split: false) }
   claim if succeeds {
     is_applied(change, old self, self, result)
   } else {
@@ -203,6 +204,7 @@ pub restricted fn Dimension.apply_splitting_closed(edit self, change: Change) ->
     fails Refusal {
   weakens "Closed versions are rewritten and their facts are moved, so past reports can change."
   claim succeeds == (old self).accepts(change, may_split: true)
+  claim if fails reason { (old self).has_grounds(reason, change, may_split: true) }
   claim if succeeds {
     is_applied(change, old self, self, result)
   } else {
@@ -214,6 +216,7 @@ pub restricted fn Dimension.apply_splitting_closed(edit self, change: Change) ->
 
 fn Dimension.apply_change(edit self, change: Change, may_split: Bool) -> Outcome fails Refusal {
   claim succeeds == (old self).accepts(change, may_split)
+  claim if fails reason { (old self).has_grounds(reason, change, may_split) }
   claim if succeeds {
     is_applied(change, old self, self, result)
   } else {
@@ -288,6 +291,23 @@ pub spec fn Dimension.accepts(self, change: Change, may_split: Bool) -> Bool {
     rules.is_true_on(row, change.date)
       and (may_split or row.valid_to is none)
       and (row.valid_from == change.date or @has_key_left())
+  }
+}
+
+// The reason is true of the change. A loader may go by it to ask for permission or add a member.
+pub spec fn Dimension.has_grounds(self, reason: Refusal, change: Change, may_split: Bool) -> Bool {
+  opaque
+  versions = @versions_of(change.natural_key)
+  match reason {
+    :inside_closed_version(key) => not may_split and any row in versions {
+      row.key == key and row.valid_to is not none and rules.is_true_on(row, change.date)
+    }
+    :before_first_version(first_day) =>
+      versions.size > 0 and change.date < first_day == versions[0].valid_from
+    :unknown_natural_key => versions.is_empty()
+    :natural_key_exists => false
+    :no_values => change.values.is_empty()
+    :out_of_keys => not @has_key_left()
   }
 }
 
