@@ -56,6 +56,7 @@ pub fn corrections_never_undo_a_change(
 ) -> ProofOnly<Bool> fails Refusal {
   proved require change.values.has(name)
   proved require every correction in corrections { correction.date < change.date }
+  claim succeeds == (old dimension).accepts(change, may_split: true)
   claim if succeeds { result }
 
   spec own = change.natural_key

@@ -53,6 +53,7 @@ spec fn has_all(table: FactTable, facts: [Fact]) -> Bool {
 // Loads a dimension from the rows, before any fact is added.
 pub fn Warehouse.load(self, next_key: SurrogateKey) -> Dimension fails BadRows {
   proved require @facts.is_empty() and every key, row in @rows { row.key == key }
+  claim succeeds == rules.are_sound(@rows.values(), next_key)
   claim if succeeds { @mirrors(result) }
 
   rows = @rows.values()
