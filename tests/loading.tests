@@ -1,4 +1,4 @@
-import splitter { Dimension, Row }
+import splitter { BadRows, Dimension, Row, SurrogateKey }
 import time { Date }
 import ./helpers { ann_rows, day, key, version }
 
@@ -18,6 +18,11 @@ test "a dimension can be empty" { expect load([]).next_key == key(10) }
 test "a gap is refused, even of one day" {
   rows = [version(1, "01-01", "03-31", "East"), version(2, "04-01", none, "West")]
   expect load(rows) fails :gap(key(1), key(2))
+}
+
+test "a gap late in a history names the versions on each side of it" {
+  rows = ann_rows()[..2] + [version(3, "07-02", none, "West")]
+  expect load(rows) fails :gap(key(2), key(3))
 }
 
 test "an overlap is refused" {
@@ -75,6 +80,39 @@ fn covers(row: Row, date: Date) -> Bool {
   row.valid_from <= date and (row.valid_to.map(end => date < end) else true)
 }
 
+// Returns true if the rows that a reason names have that fault.
+fn has_fault(rows: [Row], reason: BadRows, days: [Date]) -> Bool {
+  match reason {
+    :covers_no_days(named) => not days.any(date => covers(row_of(rows, named), date))
+    :overlap(a, b) => {
+      earlier = row_of(rows, a)
+      later = row_of(rows, b)
+      a != b
+        and earlier.natural_key == later.natural_key
+        and days.any(date => covers(earlier, date) and covers(later, date))
+    }
+    :gap(a, b) => {
+      earlier = row_of(rows, a)
+      later = row_of(rows, b)
+      own = rows.filter(row => row.natural_key == earlier.natural_key)
+      own.has(later)
+        and earlier.valid_to is some(end)
+        and end < later.valid_from
+        and not own.any(row => covers(row, end))
+    }
+    :no_open_version(named) => {
+      last = row_of(rows, named)
+      own = rows.filter(row => row.natural_key == last.natural_key)
+      own.all(row => row.valid_to is not none and row.valid_from <= last.valid_from)
+    }
+    :duplicate_key(_) | :key_not_below_next(_) => false
+  }
+}
+
+fn row_of(rows: [Row], wanted: SurrogateKey) -> Row {
+  rows.first_where(row => row.key == wanted) else panic("no row has the key {wanted}")
+}
+
 test "any three versions load just if each member has one for every day from its first" {
   days = ["01-01", "02-01", "03-01", "04-01"].map(text => day(text))
   choices = small_versions()
@@ -87,7 +125,7 @@ test "any three versions load just if each member has one for every day from its
           loaded = dimension.versions_of("ann") + dimension.versions_of("bob")
           expect loaded.sorted_by(row => row.key) == rows
         } else {
-          expect load(rows) fails _
+          expect load(rows) fails reason and has_fault(rows, reason, days)
         }
       }
     }
