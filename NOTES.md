@@ -1,24 +1,7 @@
 # Notes
 
 ## Open questions about the spec
-- **How far is a change carried forward?** The spec says "through later versions". If the region was
-  corrected in March and changed again in June, carrying it all the way would replace today's true
-  region with an old one. So each attribute is carried until a later version changes that attribute.
-- **What if a change is dated on a version's first day?** A cut would leave a version with no days.
-  So that version is rewritten in place and keeps its key. If it's closed, that needs permission.
-- **What if a change gives the values that already hold?** The spec makes no exception, so it starts
-  a version like any other. That version stops an older correction from being carried past it.
-  So if a loader sends whole rows, no correction gets past one. The alternative is to ignore an
-  attribute whose value already holds, and then the result depends on the order that changes arrive.
-- **Can a warehouse store an extra column, `Row.changed`?** The spec's rows have none, but rule 6
-  needs it. Say the region went from East to West in July. One night a correction makes it West from
-  May, and the next night another makes it North from June. Without the column nothing shows July's
-  change any more, and today's region becomes North. A row may leave `changed` out, so that existing
-  tables load. The alternative is to require it, so that no loader drops it without noticing.
-- **Should a loader have to say that it has added all the facts?** The package moves those it was
-  given, and can't tell a customer with no sales from one whose sales weren't added. Those would stay
-  on the old key. The alternative is to take the facts as an argument of `load`. They couldn't be
-  forgotten then, but the loader would have to hold them all in a list.
+None.
 
 ## Rules that must always hold
 1. A customer's versions never overlap, and leave no gaps from the first date to the open end.
@@ -29,10 +12,23 @@
 6. A correction never alters what was true before its date, and never undoes a later change.
 7. A loader that applies what's returned ends up with exactly the package's rows and facts.
 8. A fact's id is unique in the whole `Dimension`.
+9. After an accepted extract, each value that counts is true on its record's date. So taking it again
+   straight away, in either form, is accepted and changes nothing.
+10. An extract is taken whole or not at all. A refused one doesn't even change the next key.
+
+Rules 1 to 8 hold for an extract as they do for a change.
 
 ## Other rules
+- Each attribute of a change is carried forward until a later version changes that attribute.
+- A change dated on a version's first day rewrites that version, which keeps its key. If it's closed,
+  that needs permission.
+- A change that gives the values that already hold starts a version like any other, and that version
+  stops an older correction.
+- A row may leave `Row.changed` out, so that existing tables load. Then only its values show which
+  attributes it changed.
+- The package moves the facts that it was given. A loader needn't say that it has added them all.
 - A change for an unknown natural key is refused, and so is one dated before the first version. Only
-  `add_member` starts a history, so a misspelled key can't create a customer.
+  `add_member` and an extract start a history, so a misspelled key in a change can't create a customer.
 - A change that names no attribute is refused. One may name an attribute that no row has yet.
 - Of two changes to one attribute on one date, the one that's applied last wins.
 - A change dated in a closed version needs permission even if it would alter nothing, as when it's
@@ -40,6 +36,21 @@
 - Dates are never compared with today's, so a change or a fact may be in the future. Changes dated
   before a future one then need permission, and no call removes a version whose date was mistyped.
 - Natural keys, attribute names and values are compared exactly, including case and spaces.
-- An outcome always lists the version that covered the change's date as rewritten. It lists a later
+- A change's outcome always lists the version that covered the change's date as rewritten. It lists a later
   one only if that differs, which may be just in `changed`.
 - The last surrogate key is one below the largest Int. After that, a call that needs one is refused.
+
+## Other rules for an extract
+- Records with the same natural key and date count as one, at the place of the last, and each
+  attribute's last value wins. They're merged before they're judged, so they make one fault at most,
+  and one that names no attribute is at fault only if its repeats name none either.
+- Records are taken by date and then by place, and new keys are given in that order with none skipped.
+- Just the attributes that differ from the version that by then covers the date are applied, as a
+  change would be. NULL equals a missing attribute. A record that matches needs no permission or key.
+- The earliest record of an unknown natural key starts that member, even if all its values are NULL.
+  As with `add_member`, its first version has nothing in `changed`.
+- Each record is judged against the dimension as it was before the call. It's at fault if it names no
+  attribute, is dated before its member's first version, or differs from a closed version without
+  permission, and gets the first of those reasons. Lack of keys is reported only if none is at fault.
+- The outcome is net. An old version is listed only if it ends up different, which may be just in
+  `changed`. In each list, a member's rows or facts are in date order. New rows are in key order.
