@@ -100,6 +100,10 @@ pub data Fact { id: FactId, date: Date, key: SurrogateKey }
 // The values that some attributes took on a date. A value of none makes its attribute NULL.
 pub data Change { natural_key: Text, date: Date, values: Map<Text, Text?> }
 
+// What was true of a member on a date, changed or not. A value of none is NULL. It says nothing
+// about the attributes that it doesn't name.
+pub data Record { natural_key: Text, date: Date, values: Map<Text, Text?> }
+
 pub data Reassignment { fact: FactId, from: SurrogateKey, to: SurrogateKey }
 
 // What a loader has to write for one change, in one transaction.

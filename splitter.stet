@@ -13,6 +13,7 @@ pub type FactId = rows.FactId
 pub type Row = rows.Row
 pub type Fact = rows.Fact
 pub type Change = rows.Change
+pub type Record = rows.Record
 pub type Outcome = rows.Outcome
 pub type Reassignment = rows.Reassignment
 pub type Refusal = rows.Refusal

@@ -1,4 +1,4 @@
-import splitter { Change, Dimension, Fact, FactId, Reassignment, Row, SurrogateKey }
+import splitter { Change, Dimension, Fact, FactId, Reassignment, Record, Row, SurrogateKey }
 import time { Date }
 
 pub fn day(text: Str) -> Date { Date.parse("2026-{text}") else panic("{text} isn't a day") }
@@ -39,6 +39,10 @@ pub fn ann(facts: [Fact] = []) -> Dimension {
 
 pub fn change(date: Str, name: Str, value: Str?) -> Change {
   Change { natural_key: "ann", date: day(date), values: Map.of_pairs([(name, value)]) }
+}
+
+pub fn record(natural_key: Str, date: Str, values: List<(Text, Text?)>) -> Record {
+  Record { natural_key, date: day(date), values: Map.of_pairs(values) }
 }
 
 pub fn moved(id: Int, from: Int, to: Int) -> Reassignment {
