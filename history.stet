@@ -197,8 +197,7 @@ pub fn History.apply(edit self, position: Size, change: Change, new_key: Surroga
     return outcome
   }
 
-  later_part =
-    Row { ..row, key: new_key, valid_from: change.date, changed: Set() }.with_values(change.values)
+  later_part = row.later_part(new_key, change.date, change.values)
   reassigned = @cut(position, later_part)
   outcome = Outcome { rewritten: [@row_at(position)] + carried, new_rows: [later_part], reassigned }
   proof lemmas.cutting_is_right(change, position, before, middle, @rows(), altered, outcome)

@@ -54,6 +54,16 @@ pub fn Row.with_values(self, values: Map<Text, Text?>) -> Row {
   row
 }
 
+// Returns the version that a change begins when it cuts this one at `date`.
+pub fn Row.later_part(self, key: SurrogateKey, date: Date, values: Map<Text, Text?>) -> Row {
+  Row { ..self, key, valid_from: date, changed: Set() }.with_values(values)
+}
+
+// Returns those of the values that this version doesn't have. NULL equals a missing attribute.
+pub fn Row.differences(self, values: Map<Text, Text?>) -> Map<Text, Text?> {
+  values.filter((name, value) => @attributes.get(name) != value)
+}
+
 // Returns true if this version changes an attribute, which until then had its value in `origin`.
 pub fn Row.changes(self, name: Str, origin: Row) -> Bool {
   @changed.has(name) or @attributes.get(name) != origin.attributes.get(name)
@@ -90,6 +100,26 @@ pub fn Row.with_carried(self, values: Map<Text, Text?>, origin: Row) -> Row {
   row
 }
 
+// Like `with_carried`, for a run of changes that gave each attribute a list of values, and left the
+// version before this one as `previous`.
+pub fn Row.with_all_carried(
+  self,
+  given: Map<Text, List<Text?>>,
+  origin: Row,
+  previous: Row,
+) -> Row {
+  var row = copy self
+  for name, values in given {
+    if not @changes(name, origin) {
+      row.set(name, previous.attributes.get(name))
+    } else if values.has(@attributes.get(name)) {
+      _ = row.changed.add(name)
+    }
+  }
+
+  row
+}
+
 fn Row.set(edit self, name: Str, value: Text?) {
   if value is some(text) { @attributes[name] = text } else { @attributes.swap_remove(name) }
 }
@@ -103,6 +133,13 @@ pub data Change { natural_key: Text, date: Date, values: Map<Text, Text?> }
 // What was true of a member on a date, changed or not. A value of none is NULL. It says nothing
 // about the attributes that it doesn't name.
 pub data Record { natural_key: Text, date: Date, values: Map<Text, Text?> }
+
+// Returns the version that this record starts a new member with.
+pub fn Record.first_version(self, key: SurrogateKey) -> Row {
+  var row = Row { key, natural_key: @natural_key, valid_from: @date, attributes: Map() }
+  for name, value in @values { row.set(name, value) }
+  row
+}
 
 pub data Reassignment { fact: FactId, from: SurrogateKey, to: SurrogateKey }
 
