@@ -58,6 +58,13 @@ pub fn History.of(take rows: List<Row>) -> History fails BadRows {
   proof lemmas.order_makes_no_difference(rows, old rows)
   proof lemmas.sorted_rows_fit_if_unbroken(rows)
   check_unbroken(rows)
+  History.of_unbroken(rows)
+}
+
+// Takes the rows of one natural key, from the earliest to the latest.
+pub fn History.of_unbroken(rows: [Row]) -> History {
+  proved require rules.is_unbroken(rows) and rules.has_distinct_keys(rows)
+  claim identical(result.rows(), rows) and result.facts().is_empty()
 
   var versions = IdMap<Row>.new(), order = List<Id<Row>>()
   for at, row in rows {
@@ -323,6 +330,51 @@ fn History.cut(edit self, position: Size, later_part: Row) -> List<Reassignment>
   moves = moving.map(id => Reassignment { fact: @events.at(id).id, from, to: later_part.key })
   proof moves_are_reported(old self, self, moving, from, later_part.key, moves)
   moves
+}
+
+// Replaces all the versions with `rows`, which have the old ones' keys and first days among them.
+// Each fact moves at most once, however many times its version was cut.
+pub fn History.replace_rows(edit self, take rows: List<Row>) -> Outcome {
+  var outcome = Outcome {}
+  for at in 0..rows.size {
+    position = @position_on(rows[at].valid_from) else panic("the first day stays the same")
+    was = @row_at(position)
+    if rows[at].key != was.key {
+      outcome.new_rows.push(rows[at])
+    } else if rows[at] != was {
+      outcome.rewritten.push(rows[at])
+    } else {
+      // It isn't written, so it mustn't differ from the warehouse's even in its attributes' order.
+      rows[at] = was
+    }
+  }
+
+  facts = @facts()
+  self = History.of_unbroken(rows)
+  @adopt(facts)
+  outcome.reassigned = moves_between(facts, @facts())
+  outcome
+}
+
+// Adds facts whose keys may be out of date, each to the version that covers its date.
+fn History.adopt(edit self, facts: [Fact]) {
+  for fact in facts {
+    key = @key_on(fact.date) else panic("a version covers each fact's date")
+    @add_fact(Fact { ..fact, key }) catch _ { panic("that version covers the fact's date") }
+  }
+}
+
+// Returns a move for each fact whose key is different, in date order.
+fn moves_between(before: [Fact], after: [Fact]) -> List<Reassignment> {
+  require before.size == after.size
+
+  var moved = List<Size>()
+  for at, was in before {
+    if was.key != after[at].key { moved.push(at) }
+  }
+
+  moved.sort_by(at => before[at].date)
+  moved.map(at => Reassignment { fact: before[at].id, from: before[at].key, to: after[at].key })
 }
 
 spec fn History.key_of(self, id: Id<Event>) -> SurrogateKey? {
