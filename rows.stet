@@ -59,7 +59,12 @@ pub fn Row.later_part(self, key: SurrogateKey, date: Date, values: Map<Text, Tex
   Row { ..self, key, valid_from: date, changed: Set() }.with_values(values)
 }
 
-// Returns those of the values that this version doesn't have. NULL equals a missing attribute.
+// Returns true if this version has all of the values. NULL equals a missing attribute.
+pub fn Row.matches(self, values: Map<Text, Text?>) -> Bool {
+  values.all((name, value) => @attributes.get(name) == value)
+}
+
+// Returns those of the values that this version doesn't have.
 pub fn Row.differences(self, values: Map<Text, Text?>) -> Map<Text, Text?> {
   values.filter((name, value) => @attributes.get(name) != value)
 }
@@ -143,9 +148,10 @@ pub fn Record.first_version(self, key: SurrogateKey) -> Row {
 
 pub data Reassignment { fact: FactId, from: SurrogateKey, to: SurrogateKey }
 
-// What a loader has to write for one change, in one transaction.
+// What a loader has to write for one change or one extract, in one transaction.
 pub data Outcome {
-  // Versions that keep their keys, with all their columns as they now are, in date order.
+  // Versions that keep their keys, with all their columns as they now are. Each natural key's are
+  // in date order.
   rewritten: List<Row> = [],
   new_rows: List<Row> = [],
   reassigned: List<Reassignment> = [],
@@ -169,6 +175,21 @@ pub Refusal is Shown {
       :natural_key_exists => "the natural key already has versions"
       :no_values => "the change names no attribute"
       :out_of_keys => "there are no surrogate keys left"
+    }
+  }
+}
+
+// A record that can't be taken, by its place in the extract, which is counted from 0.
+pub data Fault { place: Size, reason: Refusal }
+
+// Why an extract wasn't applied. The faults are all that it has, in list order.
+pub type BadExtract = at_fault(List<Fault>) | out_of_keys
+
+pub BadExtract is Shown {
+  fn text(self) -> Text {
+    match self {
+      :at_fault(faults) => faults.map(fault => "record {fault.place}: {fault.reason}").join("; ")
+      :out_of_keys => "there aren't enough surrogate keys left for the extract"
     }
   }
 }

@@ -3,6 +3,8 @@
 pub module
 
 import time { Date }
+import ./draft { Draft }
+import ./extract { Entry }
 import ./history { History }
 import ./lemmas
 import ./rows
@@ -17,6 +19,8 @@ pub type Record = rows.Record
 pub type Outcome = rows.Outcome
 pub type Reassignment = rows.Reassignment
 pub type Refusal = rows.Refusal
+pub type Fault = rows.Fault
+pub type BadExtract = rows.BadExtract
 pub type BadRows = rows.BadRows
 pub type BadFact = rows.BadFact
 
@@ -241,6 +245,113 @@ fn Dimension.apply_change(edit self, change: Change, may_split: Bool) -> Outcome
 
   prove every was in history.rows() { @natural_keys.get(was.key) == change.natural_key }
   history.apply(position, change, new_key)
+}
+
+// Takes whole records, changed or not, for any natural keys and in any order, and applies what's
+// different in them. It takes all of them or none, and refuses one that differs from a closed
+// version. An unknown natural key starts a member, so load every member that the records name.
+pub fn Dimension.apply_extract(edit self, records: [Record]) -> Outcome fails BadExtract {
+  @apply_records(records, may_split: false)
+}
+
+fn Dimension.apply_records(edit self, records: [Record], may_split: Bool) -> Outcome
+    fails BadExtract {
+  entries = extract.merge_repeats(records)
+  faults = @faults_of(entries, may_split)
+  if faults.size > 0 { fail :at_fault(faults) }
+
+  // Only drafting shows whether the keys will last, so nothing is changed until it's done.
+  var drafts = @start_drafts(entries)
+  @next_key = fill_drafts(edit drafts, entries, @next_key) else fail :out_of_keys
+  @apply_drafts(drafts)
+}
+
+fn Dimension.faults_of(self, entries: [Entry], may_split: Bool) -> List<Fault> {
+  var faults = List<Fault>()
+  for entry in entries {
+    if @fault_of(entry.record, may_split) is some(reason) {
+      faults.push(Fault { place: entry.place, reason })
+    }
+  }
+
+  faults.sort_by(fault => fault.place)
+  faults
+}
+
+fn Dimension.fault_of(self, record: Record, may_split: Bool) -> Refusal? {
+  if record.values.is_empty() { return :no_values }
+  history = try @histories.get(record.natural_key)
+  position =
+    history.position_on(record.date) else return :before_first_version(history.row_at(0).valid_from)
+
+  row = history.row_at(position)
+  if may_split or not row.is_closed() or row.matches(record.values) { return none }
+  :inside_closed_version(row.key)
+}
+
+// Returns a draft for each member that's new or that a record differs from. Most have neither.
+fn Dimension.start_drafts(self, entries: [Entry]) -> Map<Text, Draft> {
+  var drafts = Map<Text, Draft>()
+  for entry in entries {
+    natural_key = entry.record.natural_key
+    if not drafts.has(natural_key) and not @matches(entry.record) {
+      drafts[natural_key] = Draft.new(@versions_of(natural_key))
+    }
+  }
+
+  drafts
+}
+
+fn Dimension.matches(self, record: Record) -> Bool {
+  history = @histories.get(record.natural_key) else return false
+  position = history.position_on(record.date) else return false
+  history.row_at(position).matches(record.values)
+}
+
+// Gives each draft its records, by date and then by place. Returns the key after the last that they
+// took, or none if the keys ran out.
+fn fill_drafts(
+  edit drafts: Map<Text, Draft>,
+  take entries: List<Entry>,
+  first_key: SurrogateKey,
+) -> SurrogateKey? {
+  entries.retain(entry => drafts.has(entry.record.natural_key))
+  entries.sort_by(entry => (entry.record.date, entry.place))
+
+  var next_key = first_key
+  for entry in entries {
+    if drafts[entry.record.natural_key].add(entry.record, next_key) {
+      next_key = try key_after(next_key)
+    }
+  }
+
+  next_key
+}
+
+fn Dimension.apply_drafts(edit self, take drafts: Map<Text, Draft>) -> Outcome {
+  var outcome = Outcome {}
+  for (natural_key, finished) in drafts.into_list() {
+    Outcome { rewritten, new_rows, reassigned } = @replace_versions(natural_key, finished.finish())
+    outcome.rewritten.append(rewritten)
+    outcome.new_rows.append(new_rows)
+    outcome.reassigned.append(reassigned)
+  }
+
+  outcome.new_rows.sort_by(row => row.key)
+  outcome
+}
+
+fn Dimension.replace_versions(edit self, natural_key: Str, take versions: List<Row>) -> Outcome {
+  outcome = if edit @histories.get(natural_key) is some(history) {
+    history.replace_rows(versions)
+  } else {
+    @histories[natural_key] = History.of_unbroken(versions)
+    Outcome { new_rows: versions }
+  }
+
+  for row in outcome.new_rows { @natural_keys[row.key] = natural_key }
+
+  outcome
 }
 
 fn key_after(key: SurrogateKey) -> SurrogateKey? { SurrogateKey(try Int(key).checked_add(1)) }

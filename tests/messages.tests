@@ -1,6 +1,6 @@
 // A loader's log shows these, and whoever mends the warehouse goes by the keys in them.
 
-import splitter { BadFact, BadRows, FactId, Refusal }
+import splitter { BadExtract, BadFact, BadRows, FactId, Fault, Refusal }
 import ./helpers { day, key }
 
 test "a refusal says why" {
@@ -12,6 +12,17 @@ test "a refusal says why" {
   expect "{Refusal.natural_key_exists}" == "the natural key already has versions"
   expect "{Refusal.no_values}" == "the change names no attribute"
   expect "{Refusal.out_of_keys}" == "there are no surrogate keys left"
+}
+
+test "a refused extract names each record that's at fault" {
+  faults: List<Fault> = [
+    Fault { place: 0, reason: :inside_closed_version(key(2)) },
+    Fault { place: 7, reason: :no_values },
+  ]
+  expect "{BadExtract.at_fault(faults)}"
+    == "record 0: the change is dated inside version 2, which is closed; "
+      + "record 7: the change names no attribute"
+  expect "{BadExtract.out_of_keys}" == "there aren't enough surrogate keys left for the extract"
 }
 
 test "bad rows are named by their keys" {
