@@ -53,8 +53,8 @@ pub unique type Dimension {
       @histories.get(natural_key) is some(history) and history.fact_ids().has(id)
     }
   }
-  // Only the opt-out can change a closed version.
-  claim every pub method except [apply_splitting_closed] {
+  // Only the opt-outs can change a closed version.
+  claim every pub method except [apply_splitting_closed, apply_extract_splitting_closed] {
     every natural_key: Text {
       rules.keeps_closed_versions((old self).versions_of(natural_key), @versions_of(natural_key))
     }
@@ -252,6 +252,15 @@ fn Dimension.apply_change(edit self, change: Change, may_split: Bool) -> Outcome
 // version. An unknown natural key starts a member, so load every member that the records name.
 pub fn Dimension.apply_extract(edit self, records: [Record]) -> Outcome fails BadExtract {
   @apply_records(records, may_split: false)
+}
+
+// Like `apply_extract`, but also accepts a record that differs from a closed version, and applies
+// its differences as `apply_splitting_closed` would.
+pub restricted fn Dimension.apply_extract_splitting_closed(edit self, records: [Record]) -> Outcome
+    fails BadExtract {
+  weakens "Closed versions are rewritten and their facts are moved, so past reports can change."
+
+  @apply_records(records, may_split: true)
 }
 
 fn Dimension.apply_records(edit self, records: [Record], may_split: Bool) -> Outcome

@@ -101,6 +101,45 @@ test "every fault is listed, and none of the extract is taken" {
   expect is_untouched(dimension)
 }
 
+test "a late record splits with permission, and a later one then differs from what it carried" {
+  var dimension = customers()
+  records = [whole("08-01", "East", "gold"), whole("03-10", "West", "basic")]
+  expect dimension.apply_extract_splitting_closed(records) == Outcome {
+    rewritten: [version(1, "01-01", "03-10", "East"), version(2, "06-01", "08-01", "West", "gold")],
+    new_rows: [
+      changing(version(3, "03-10", "06-01", "West"), ["region"]),
+      changing(version(4, "08-01", none, "East", "gold"), ["region"]),
+    ],
+    reassigned: [moved(501, 1, 3), moved(503, 2, 4)],
+  }
+
+  expect dimension.apply_extract(records) == Outcome {}
+  expect dimension.apply_extract_splitting_closed(records) == Outcome {}
+}
+
+test "a version that's altered and then put back isn't listed" {
+  var dimension = customers()
+  records = [record("ann", "03-10", [("region", none)]), whole("04-10", "East", "basic")]
+  expect dimension.apply_extract_splitting_closed(records).rewritten
+    == [version(1, "01-01", "03-10", "East")]
+  expect dimension.versions_of("ann").last() == old_rows()[1]
+}
+
+test "permission doesn't excuse the other faults" {
+  var dimension = customers()
+  early = Record {
+    ..whole("01-01", "East", "basic"),
+    date: Date { year: 2025, month: 12, day: 31 },
+  }
+
+  records = [whole("03-10", "West", "basic"), early, record("ann", "02-01", [])]
+  expect dimension.apply_extract_splitting_closed(records) fails :at_fault([
+    Fault { place: 1, reason: :before_first_version(day("01-01")) },
+    Fault { place: 2, reason: :no_values },
+  ])
+  expect is_untouched(dimension)
+}
+
 test "two records for one day count as one" {
   var dimension = customers()
   records = [
