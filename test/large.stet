@@ -4,13 +4,11 @@
 import splitter { Change, Dimension, Fact, FactId, Row, SurrogateKey }
 import time { Date }
 
-fn day(number: Int) -> Date { Date.from_day_number(number) }
+pub fn day(number: Int) -> Date { Date.from_day_number(number) }
 
-// Each member has `versions` versions of 10 days, with a fact on every fifth day. Then each version
-// gets a correction on its third day, which moves one fact.
-fn correct_every_version(members: Int, versions: Int) {
-  count = members * versions
-  rows = List.filled_by(count, number => {
+// Each member has `versions` versions of 10 days.
+pub fn rows_for(members: Int, versions: Int) -> List<Row> {
+  List.filled_by(members * versions, number => {
     position = number % versions
     Row {
       key: SurrogateKey(number),
@@ -20,9 +18,11 @@ fn correct_every_version(members: Int, versions: Int) {
       attributes: Map.of_pairs([("region", "East"), ("tier", "{position}")]),
     }
   })
+}
 
-  started = Clock.monotonic()
-  var dimension = Dimension.load(rows, next_key: SurrogateKey(count))
+// Each version has a fact on its first day and its sixth.
+pub fn load_with_facts(rows: [Row]) -> Dimension {
+  var dimension = Dimension.load(rows, next_key: SurrogateKey(rows.size))
   for number, row in rows {
     for half in 0..2 {
       date = day(row.valid_from.day_number() + half * 5)
@@ -30,6 +30,14 @@ fn correct_every_version(members: Int, versions: Int) {
     }
   }
 
+  dimension
+}
+
+// Each version gets a correction on its third day, which moves one fact.
+fn correct_every_version(members: Int, versions: Int) {
+  rows = rows_for(members, versions)
+  started = Clock.monotonic()
+  var dimension = load_with_facts(rows)
   loaded = Clock.monotonic()
   for row in reverse rows {
     date = day(row.valid_from.day_number() + 2)
