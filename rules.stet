@@ -1,7 +1,7 @@
 // The terms that the claims are written in. None of this is compiled.
 
 import time { Date }
-import ./rows { Change, Fact, FactId, Outcome, Reassignment, Row, SurrogateKey }
+import ./rows { Change, Fact, FactId, Outcome, Reassignment, Record, Row, SurrogateKey }
 
 // Each version has at least one day and ends where the next begins, and only the last is open.
 pub spec fn is_unbroken(rows: [Row]) -> Bool {
@@ -263,4 +263,33 @@ pub spec fn reports_facts(reassigned: [Reassignment], before: [Fact], after: [Fa
 
 spec fn move_of(before: Fact, after: Fact) -> Reassignment {
   Reassignment { fact: before.id, from: before.key, to: after.key }
+}
+
+// Two records of an extract count as one.
+pub spec fn is_repeat(a: Record, b: Record) -> Bool {
+  a.natural_key == b.natural_key and a.date == b.date
+}
+
+// A record and its repeats count at the place of the last.
+pub spec fn is_last(records: [Record], place: Int) -> Bool {
+  0 <= place < records.size
+    and every later in place + 1..records.size { not is_repeat(records[later], records[place]) }
+}
+
+// The value that counts for an attribute on a record's date, or none if no repeat names it.
+pub spec fn last_value(records: [Record], natural_key: Text, date: Date, name: Text) -> (Text?)? {
+  claim (result is none) == every record in records {
+    record.natural_key != natural_key or record.date != date or not record.values.has(name)
+  }
+
+  claim result is none or any record in records {
+    record.natural_key == natural_key and record.date == date and record.values.get(name) == result
+  }
+
+  last = records.last() else return none
+  if last.natural_key == natural_key and last.date == date and last.values.has(name) {
+    last.values.get(name)
+  } else {
+    last_value(records[..records.size - 1], natural_key, date, name)
+  }
 }
