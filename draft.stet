@@ -3,64 +3,202 @@
 // The result is what applying each record's differences as a change would give. But each of those
 // changes would visit the later versions again, and a draft passes over them once.
 
+part proofs/draft
+
+import time { Date }
+import ./lemmas
 import ./rows { Record, Row, SurrogateKey }
+import ./rules
 
 pub type Draft {
   // The versions before the extract, from the earliest to the latest. A new member has none.
-  original: List<Row>,
+  pub readonly original: List<Row>,
   // How many of those have been put in `rows`.
-  reached: Size,
+  pub readonly reached: Size,
   // The versions up to the one that covers the latest record's date.
-  rows: List<Row>,
+  pub readonly rows: List<Row>,
   // The attributes that are being carried forward, each with all the values that records have given
   // it since an original version last changed it.
   carried: Map<Text, List<Text?>> = Map(),
+  pub readonly taken: ProofOnly<List<Record>> = proof_only(List<Record>()),
 }
+  claim is_laid_out(@original, @reached, @rows)
+  claim is_one_member(@original, @rows)
+  claim has_taken(@taken, @rows)
+  claim is_carrying(@taken, @original, @reached, @rows, @carried)
+  claim rules.alters_only(@taken, @original, @rows)
+  claim rules.forgets_no_change(@original, @rows)
+  claim spares_the_past(@taken, @original, @reached, @rows, @carried)
 
 pub fn Draft.new(take original: List<Row>) -> Draft {
+  proved require original.is_empty() or rules.is_unbroken(original)
+  proved require rules.has_distinct_keys(original) and is_one_member(original, original)
+  claim identical(result.original, old original) and result.taken.is_empty()
+  claim identical(result.rows, (old original).first_items(1))
+
   rows = copy original.first_items(1)
   Draft { original, reached: rows.size, rows }
 }
 
 // Takes the next record by date. Returns true if that started a version, which has `new_key`.
 pub fn Draft.add(edit self, record: Record, new_key: SurrogateKey) -> Bool {
+  proved require @is_ready_for(record) and not @has_key(new_key)
+  claim identical(@original, old @original) and identical(@taken, old @taken + [record])
+  claim @rows.size > 0 and @rows[@rows.size - 1].valid_from <= record.date
+  claim @belongs_to(record.natural_key)
+  claim every key: SurrogateKey {
+    @has_key(key) == ((old self).has_key(key) or (result and key == new_key))
+  }
+
   if @rows.is_empty() {
     @rows.push(record.first_version(new_key))
+    @taken = proof_only(@taken + [record])
     return true
   }
 
-  while @reached < @original.size and @original[@reached].valid_from <= record.date { @advance() }
+  while @reached < @original.size and @original[@reached].valid_from <= record.date {
+    invariant identical(@original, old @original) and identical(@taken, old @taken)
+    invariant @is_ready_for(record) and @rows.size > 0
+    invariant every key: SurrogateKey { @has_key(key) == (old self).has_key(key) }
+
+    @advance()
+  }
+
+  @apply_to_last(record, new_key)
+}
+
+fn Draft.apply_to_last(edit self, record: Record, new_key: SurrogateKey) -> Bool {
+  require @rows.size > 0
+  proved require @is_ready_for(record) and not @has_key(new_key)
+  proved require rules.is_true_on(@rows[@rows.size - 1], record.date)
+  claim identical(@original, old @original) and identical(@taken, old @taken + [record])
+  claim @rows.size > 0 and @rows[@rows.size - 1].valid_from <= record.date
+  claim @belongs_to(record.natural_key)
+  claim every key: SurrogateKey {
+    @has_key(key) == ((old self).has_key(key) or (result and key == new_key))
+  }
 
   last = @rows.size - 1
   values = @rows[last].differences(record.values)
-  if values.is_empty() { return false }
-
-  for name, value in values { @carried.get_or_insert(name, []).push(value) }
-  if @rows[last].valid_from == record.date {
+  remember(edit @carried, values)
+  is_cut = values.size > 0 and @rows[last].valid_from < record.date
+  if is_cut {
+    later_part = @rows[last].later_part(new_key, record.date, values)
+    @rows[last].valid_to = record.date
+    @rows.push(later_part)
+  } else if values.size > 0 {
     @rows[last] = @rows[last].with_values(values)
-    return false
   }
 
-  later_part = @rows[last].later_part(new_key, record.date, values)
-  @rows[last].valid_to = record.date
-  @rows.push(later_part)
-  true
+  @taken = proof_only(@taken + [record])
+  proof record_is_carried(
+    old @taken,
+    record,
+    @original,
+    @reached,
+    old @rows,
+    @rows,
+    old @carried,
+    @carried,
+    values,
+  )
+  proof still_alters_only(old @taken, @taken, @original, @reached, old @rows, @rows, @carried)
+  prove if not is_cut {
+    every name: Text {
+      if rules.changes_at(old @rows, last, name) { rules.changes_at(@rows, last, name) }
+    }
+  }
+
+  proof still_remembers(@original, @reached, old @rows, @rows)
+  proof record_spares_the_past(
+    old @taken,
+    record,
+    @original,
+    @reached,
+    old @rows,
+    @rows,
+    old @carried,
+    @carried,
+  )
+  is_cut
 }
 
-// Returns all the versions, once the last record has been added.
-pub fn Draft.finish(take self) -> List<Row> {
-  while @reached < @original.size { @advance() }
+fn remember(edit carried: Map<Text, List<Text?>>, values: Map<Text, Text?>) {
+  claim is_remembered(values, old carried, carried)
+  claim if values.is_empty() { identical(carried, old carried) }
 
-  @rows
+  for name, value in values { carried.get_or_insert(name, []).push(value) }
+}
+
+// Brings in the rest of the original versions, once the last record has been added.
+pub fn Draft.finish(edit self) {
+  claim identical(@original, old @original) and identical(@taken, old @taken)
+  claim @reached == @original.size and @rows.size >= old @rows.size
+  claim every key: SurrogateKey { @has_key(key) == (old self).has_key(key) }
+  claim every natural_key: Text {
+    if (old self).belongs_to(natural_key) { @belongs_to(natural_key) }
+  }
+
+  while @reached < @original.size { @advance() }
 }
 
 // Puts the next original version in `rows`, with the values that are carried into it.
 fn Draft.advance(edit self) {
-  require 0 < @reached < @original.size and @rows.size > 0
+  require @reached < @original.size
+  claim identical(@original, old @original) and identical(@taken, old @taken)
+  claim @reached == old @reached + 1 and @rows.size == old @rows.size + 1
+  claim identical(@rows[..@rows.size - 1], old @rows)
+  claim @rows[@rows.size - 1].has_place_of(@original[old @reached])
 
   was = @original[@reached]
   origin = @original[@reached - 1]
   @rows.push(was.with_all_carried(@carried, origin, previous: @rows[@rows.size - 1]))
   @carried.retain((name, _) => not was.changes(name, origin))
+  proof carrying_goes_on(@taken, @original, @reached, old @rows, @rows, old @carried, @carried)
   @reached += 1
+  proof still_alters_only(@taken, @taken, @original, @reached, old @rows, @rows, @carried)
+  prove every name: Text {
+    if was.changes(name, origin) { rules.changes_at(@rows, @rows.size - 1, name) }
+  } by {
+    cases (old @carried).has(name)
+  }
+
+  proof still_remembers(@original, @reached, old @rows, @rows)
+  proof carrying_spares_the_past(
+    @taken,
+    @original,
+    old @reached,
+    old @rows,
+    @rows,
+    old @carried,
+    @carried,
+  )
+}
+
+pub spec fn Draft.has_key(self, key: SurrogateKey) -> Bool {
+  rules.has_key(@original, key) or rules.has_key(@rows, key)
+}
+
+pub spec fn Draft.belongs_to(self, natural_key: Text) -> Bool {
+  rules.all_belong_to(natural_key, @original) and rules.all_belong_to(natural_key, @rows)
+}
+
+// The record is this member's, and the draft hasn't gone past its date.
+pub spec fn Draft.is_ready_for(self, record: Record) -> Bool {
+  @belongs_to(record.natural_key)
+    and (@rows.is_empty() or @rows[@rows.size - 1].valid_from <= record.date)
+    and every earlier in @taken { earlier.date < record.date }
+}
+
+// What `finish` leaves: a whole history that has each record's values, and is otherwise as it was.
+pub proof fn is_right(draft: Draft) {
+  require draft.reached == draft.original.size and draft.rows.size > 0
+  claim rules.is_unbroken(draft.rows) and rules.has_distinct_keys(draft.rows)
+  claim rules.keeps_history(draft.taken, draft.original, draft.rows)
+  claim every record in draft.taken { rules.is_true_in(record, draft.rows) }
+  claim every j, was in draft.original {
+    if was.valid_to is some(end) and not differs_before(end, draft.taken, draft.original) {
+      j < draft.rows.size and identical(draft.rows[j], was)
+    }
+  }
 }

@@ -8,6 +8,7 @@ fn drafted(original: List<Row>, records: [Record]) -> List<Row> {
   }
 
   draft.finish()
+  draft.rows
 }
 
 test "records that match do nothing, and NULL matches a missing attribute" {

@@ -1,6 +1,7 @@
 // The plain data that passes between a warehouse and this package.
 
 import time { Date }
+import ./rules
 
 pub type SurrogateKey = distinct Int
 pub type FactId = distinct Int
@@ -61,11 +62,19 @@ pub fn Row.later_part(self, key: SurrogateKey, date: Date, values: Map<Text, Tex
 
 // Returns true if this version has all of the values. NULL equals a missing attribute.
 pub fn Row.matches(self, values: Map<Text, Text?>) -> Bool {
+  claim result == rules.has_values(self, values)
+
   values.all((name, value) => @attributes.get(name) == value)
 }
 
 // Returns those of the values that this version doesn't have.
 pub fn Row.differences(self, values: Map<Text, Text?>) -> Map<Text, Text?> {
+  claim result.is_empty() == rules.has_values(self, values)
+  claim every name: Text {
+    result.get(name)
+      == if values.get(name) == some(@attributes.get(name)) { none } else { values.get(name) }
+  }
+
   values.filter((name, value) => @attributes.get(name) != value)
 }
 
@@ -113,6 +122,20 @@ pub fn Row.with_all_carried(
   origin: Row,
   previous: Row,
 ) -> Row {
+  claim result.has_place_of(self)
+  claim if given.is_empty() { identical(result, self) }
+  claim every name: Text {
+    source = if given.has(name) and not @changes(name, origin) { previous } else { self }
+    result.attributes.get(name) == source.attributes.get(name)
+  }
+
+  claim every name: Text {
+    is_hidden = given.get(name) is some(values)
+      and @changes(name, origin)
+      and values.has(@attributes.get(name))
+    result.changed.has(name) == (@changed.has(name) or is_hidden)
+  }
+
   var row = copy self
   for name, values in given {
     if not @changes(name, origin) {
@@ -141,6 +164,10 @@ pub data Record { natural_key: Text, date: Date, values: Map<Text, Text?> }
 
 // Returns the version that this record starts a new member with.
 pub fn Record.first_version(self, key: SurrogateKey) -> Row {
+  claim result.key == key and result.natural_key == @natural_key
+  claim result.valid_from == @date and result.valid_to is none
+  claim rules.has_values(result, @values)
+
   var row = Row { key, natural_key: @natural_key, valid_from: @date, attributes: Map() }
   for name, value in @values { row.set(name, value) }
   row

@@ -293,3 +293,70 @@ pub spec fn last_value(records: [Record], natural_key: Text, date: Date, name: T
     last_value(records[..records.size - 1], natural_key, date, name)
   }
 }
+
+// The version has each of the values, where none is NULL.
+pub spec fn has_values(row: Row, values: Map<Text, Text?>) -> Bool {
+  every name: Text {
+    if values.get(name) is some(value) { row.attributes.get(name) == value }
+  }
+}
+
+// The version that covers the record's date has its values.
+pub spec fn is_true_in(record: Record, rows: [Row]) -> Bool {
+  any row in rows {
+    is_true_on(row, record.date) and has_values(row, record.values)
+  }
+}
+
+// What an extract leaves alone in one natural key's versions.
+pub spec fn keeps_history(records: [Record], before: [Row], after: [Row]) -> Bool {
+  keeps_versions(before, after)
+    and (before.size == 0 or (after.size > 0 and after[0].valid_from == before[0].valid_from))
+    and alters_only(records, before, after)
+    and forgets_no_change(before, after)
+}
+
+// On every day, each attribute has the value that it had, or one that a record gave it in time.
+pub spec fn alters_only(records: [Record], before: [Row], after: [Row]) -> Bool {
+  opaque
+  every row in after {
+    every was in before {
+      every name: Text {
+        not is_true_on(was, row.valid_from)
+          or row.attributes.get(name) == was.attributes.get(name)
+          or is_given(records, before, row, name)
+      }
+    }
+  }
+}
+
+// The row's value is that of a record that's dated by its first day, and no version that there was
+// before changed the attribute in between.
+pub spec fn is_given(records: [Record], before: [Row], row: Row, name: Text) -> Bool {
+  any record in records {
+    record.natural_key == row.natural_key
+      and record.values.get(name) == some(row.attributes.get(name))
+      and record.date <= row.valid_from
+      and every i in 0..before.size {
+        not (record.date < before[i].valid_from <= row.valid_from and changes_at(before, i, name))
+      }
+  }
+}
+
+// Each change that the versions showed still shows, and so still stops an older correction.
+pub spec fn forgets_no_change(before: [Row], after: [Row]) -> Bool {
+  opaque
+  every j in 0..before.size {
+    every i in 0..after.size {
+      every name: Text {
+        if after[i].valid_from == before[j].valid_from and changes_at(before, j, name) {
+          changes_at(after, i, name)
+        }
+      }
+    }
+  }
+}
+
+pub spec fn has_key(rows: [Row], key: SurrogateKey) -> Bool {
+  any row in rows { row.key == key }
+}

@@ -334,13 +334,15 @@ fn fill_drafts(
     }
   }
 
+  for _, edit filled in drafts { filled.finish() }
+
   next_key
 }
 
-fn Dimension.apply_drafts(edit self, take drafts: Map<Text, Draft>) -> Outcome {
+fn Dimension.apply_drafts(edit self, drafts: Map<Text, Draft>) -> Outcome {
   var outcome = Outcome {}
-  for (natural_key, finished) in drafts.into_list() {
-    Outcome { rewritten, new_rows, reassigned } = @replace_versions(natural_key, finished.finish())
+  for natural_key, finished in drafts {
+    Outcome { rewritten, new_rows, reassigned } = @replace_versions(natural_key, finished.rows)
     outcome.rewritten.append(rewritten)
     outcome.new_rows.append(new_rows)
     outcome.reassigned.append(reassigned)

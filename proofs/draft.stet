@@ -1,0 +1,323 @@
+// What always holds of a Draft, and the proofs that each step keeps it so.
+
+part of draft
+
+// The rows are the first `reached` original versions, perhaps cut, and end where those do.
+spec fn is_laid_out(original: [Row], reached: Int, rows: [Row]) -> Bool {
+  0 <= reached <= original.size
+    and (original.size == 0 or (rules.is_unbroken(original) and reached > 0 and rows.size > 0))
+    and rules.has_distinct_keys(original)
+    and rules.has_distinct_keys(rows)
+    and (every i in 1..rows.size {
+      rows[i - 1].valid_from < rows[i].valid_from and rows[i - 1].valid_to == rows[i].valid_from
+    })
+    and (if reached > 0 {
+      rows[0].valid_from == original[0].valid_from
+        and rows[rows.size - 1].valid_to == original[reached - 1].valid_to
+        and rules.is_true_on(original[reached - 1], rows[rows.size - 1].valid_from)
+    } else {
+      rows.size == 0 or rows[rows.size - 1].valid_to is none
+    })
+    and (every j in 0..reached {
+      any row in rows {
+        row.key == original[j].key and row.valid_from == original[j].valid_from
+      }
+    })
+    and every j in reached..original.size { not rules.has_key(rows, original[j].key) }
+}
+
+spec fn is_one_member(original: [Row], rows: [Row]) -> Bool {
+  original.size == 0
+    or (rules.all_belong_to(original[0].natural_key, original)
+      and rules.all_belong_to(original[0].natural_key, rows))
+}
+
+spec fn has_taken(taken: [Record], rows: [Row]) -> Bool {
+  opaque
+  every record in taken { rules.is_true_in(record, rows) }
+}
+
+// The last row differs from its original version only in what's being carried.
+spec fn is_carrying(
+  taken: [Record],
+  original: [Row],
+  reached: Int,
+  rows: [Row],
+  carried: Map<Text, List<Text?>>,
+) -> Bool {
+  opaque
+  if 0 < reached <= original.size and rows.size > 0 {
+    last = rows[rows.size - 1]
+    every name: Text {
+      if carried.get(name) is some(values) {
+        values.has(last.attributes.get(name)) and rules.is_given(taken, original, last, name)
+      } else {
+        last.attributes.get(name) == original[reached - 1].attributes.get(name)
+      }
+    }
+  }
+}
+
+// Nothing is altered until a record differs, and then no version that had ended by its date.
+spec fn spares_the_past(
+  taken: [Record],
+  original: [Row],
+  reached: Int,
+  rows: [Row],
+  carried: Map<Text, List<Text?>>,
+) -> Bool {
+  opaque
+  0 <= reached <= original.size
+    and (if every record in taken { rules.is_true_in(record, original) } {
+      identical(rows, original[..reached]) and carried.is_empty()
+    })
+    and every j in 0..reached {
+      if original[j].valid_to is some(end) and not differs_before(end, taken, original) {
+        j < rows.size and identical(rows[j], original[j])
+      }
+    }
+}
+
+pub spec fn differs_before(date: Date, records: [Record], rows: [Row]) -> Bool {
+  any record in records { record.date < date and not rules.is_true_in(record, rows) }
+}
+
+spec fn alters_just_the_last(before: [Row], after: [Row]) -> Bool {
+  0 < after.size <= before.size + 1 and every i in 0..after.size - 1 {
+    identical(after[i], Row { ..before[i], valid_to: after[i].valid_to })
+  }
+}
+
+spec fn is_remembered(
+  values: Map<Text, Text?>,
+  before: Map<Text, List<Text?>>,
+  after: Map<Text, List<Text?>>,
+) -> Bool {
+  every name: Text {
+    if values.get(name) is some(value) {
+      after.get(name) is some(given) and given.has(value)
+    } else {
+      identical(after.get(name), before.get(name))
+    }
+  }
+}
+
+proof fn record_is_carried(
+  taken: [Record],
+  record: Record,
+  original: [Row],
+  reached: Int,
+  before: [Row],
+  after: [Row],
+  carried: Map<Text, List<Text?>>,
+  now_carried: Map<Text, List<Text?>>,
+  values: Map<Text, Text?>,
+) {
+  require is_laid_out(original, reached, before) and before.size > 0 and after.size > 0
+  require is_carrying(taken, original, reached, before, carried)
+  require is_remembered(values, carried, now_carried)
+
+  spec was = before[before.size - 1]
+  spec last = after[after.size - 1]
+
+  require rules.is_true_on(was, record.date)
+  require was.natural_key == last.natural_key == record.natural_key
+  require last.valid_from == if values.is_empty() { was.valid_from } else { record.date }
+  require every name: Text {
+    if values.get(name) is some(value) {
+      last.attributes.get(name) == value and record.values.get(name) == some(value)
+    } else {
+      last.attributes.get(name) == was.attributes.get(name)
+    }
+  }
+
+  claim is_carrying(taken + [record], original, reached, after, now_carried)
+
+  if reached > 0 {
+    lemmas.unbroken_rows_never_overlap(original)
+    prove every name: Text {
+      if now_carried.has(name) { rules.is_given(taken + [record], original, last, name) }
+    } by {
+      if values.has(name) {
+        prove identical((taken + [record])[taken.size], record)
+      } else {
+        stays_given(taken, original, was, last, name)
+        more_are_given(taken, taken + [record], original, last, name)
+      }
+    }
+  }
+}
+
+proof fn carrying_goes_on(
+  taken: [Record],
+  original: [Row],
+  reached: Int,
+  before: [Row],
+  after: [Row],
+  carried: Map<Text, List<Text?>>,
+  now_carried: Map<Text, List<Text?>>,
+) {
+  require is_laid_out(original, reached, before) and is_one_member(original, before)
+  require 0 < reached < original.size and after.size > 0
+  require is_carrying(taken, original, reached, before, carried)
+
+  spec previous = before[before.size - 1]
+  spec last = after[after.size - 1]
+
+  require last.has_place_of(original[reached])
+  require every name: Text {
+    if carried.has(name) and not rules.changes_at(original, reached, name) {
+      identical(now_carried.get(name), carried.get(name))
+        and last.attributes.get(name) == previous.attributes.get(name)
+    } else {
+      not now_carried.has(name)
+        and last.attributes.get(name) == original[reached].attributes.get(name)
+    }
+  }
+
+  claim is_carrying(taken, original, reached + 1, after, now_carried)
+
+  lemmas.unbroken_rows_never_overlap(original)
+  prove every name: Text {
+    if now_carried.has(name) { rules.is_given(taken, original, last, name) }
+  } by {
+    stays_given(taken, original, previous, last, name)
+  }
+}
+
+// A step only alters the values of the last row, and `is_carrying` accounts for those.
+proof fn still_alters_only(
+  taken: [Record],
+  now_taken: [Record],
+  original: [Row],
+  reached: Int,
+  before: [Row],
+  after: [Row],
+  carried: Map<Text, List<Text?>>,
+) {
+  require rules.alters_only(taken, original, before) and taken.is_prefix_of(now_taken)
+  require is_laid_out(original, reached, after) and alters_just_the_last(before, after)
+  require is_carrying(now_taken, original, reached, after, carried)
+  claim rules.alters_only(now_taken, original, after)
+
+  if reached > 0 {
+    lemmas.unbroken_rows_never_overlap(original)
+    prove every i in 0..after.size - 1 {
+      every name: Text {
+        if rules.is_given(taken, original, before[i], name) {
+          rules.is_given(now_taken, original, after[i], name)
+        }
+      }
+    } by {
+      more_are_given(taken, now_taken, original, before[i], name)
+    }
+  }
+}
+
+proof fn still_remembers(original: [Row], reached: Int, before: [Row], after: [Row]) {
+  require rules.forgets_no_change(original, before)
+  require is_laid_out(original, reached, after) and alters_just_the_last(before, after)
+  require if reached > 0 and after[after.size - 1].valid_from == original[reached - 1].valid_from {
+    every name: Text {
+      if rules.changes_at(original, reached - 1, name) {
+        rules.changes_at(after, after.size - 1, name)
+      }
+    }
+  }
+
+  claim rules.forgets_no_change(original, after)
+
+  if reached > 0 {
+    lemmas.unbroken_rows_never_overlap(original)
+    prove every i in 0..after.size - 1 {
+      every name: Text {
+        rules.changes_at(after, i, name) == rules.changes_at(before, i, name)
+      }
+    }
+  }
+}
+
+proof fn record_spares_the_past(
+  taken: [Record],
+  record: Record,
+  original: [Row],
+  reached: Int,
+  before: [Row],
+  after: [Row],
+  carried: Map<Text, List<Text?>>,
+  now_carried: Map<Text, List<Text?>>,
+) {
+  require spares_the_past(taken, original, reached, before, carried)
+  require is_laid_out(original, reached, before) and 0 < before.size <= after.size
+
+  spec last = before[before.size - 1]
+
+  require rules.is_true_on(last, record.date)
+  require every earlier in taken { earlier.date < record.date }
+  require every i in 0..before.size - 1 { identical(after[i], before[i]) }
+  require if rules.has_values(last, record.values) {
+    identical(after, before) and identical(now_carried, carried)
+  }
+
+  claim spares_the_past(taken + [record], original, reached, after, now_carried)
+
+  now_taken = taken + [record]
+  prove identical(now_taken[taken.size], record)
+  prove every date: Date {
+    if differs_before(date, taken, original) { differs_before(date, now_taken, original) }
+  }
+
+  prove if every each_one in now_taken { rules.is_true_in(each_one, original) } {
+    every each_one in taken { rules.is_true_in(each_one, original) }
+  }
+
+  if reached > 0 {
+    lemmas.unbroken_rows_never_overlap(original)
+    prove rules.is_true_on(original[reached - 1], record.date)
+    prove rules.is_true_in(record, original)
+      == rules.has_values(original[reached - 1], record.values)
+  }
+}
+
+proof fn carrying_spares_the_past(
+  taken: [Record],
+  original: [Row],
+  reached: Int,
+  before: [Row],
+  after: [Row],
+  carried: Map<Text, List<Text?>>,
+  now_carried: Map<Text, List<Text?>>,
+) {
+  require spares_the_past(taken, original, reached, before, carried) and has_taken(taken, before)
+  require is_laid_out(original, reached, before) and 0 < reached < original.size
+  require after.size == before.size + 1 and identical(after[..before.size], before)
+  require if carried.is_empty() {
+    identical(after[before.size], original[reached]) and now_carried.is_empty()
+  }
+
+  claim spares_the_past(taken, original, reached + 1, after, now_carried)
+
+  prove every i in 0..before.size {
+    before[i].valid_to is some(end) and end <= original[reached].valid_from
+  }
+
+  prove every record in taken { record.date < original[reached].valid_from }
+}
+
+// A record's value reaches a later row, if no original version changes the attribute on the way.
+proof fn stays_given(taken: [Record], original: [Row], row: Row, later: Row, name: Text) {
+  require rules.is_given(taken, original, row, name)
+  require later.natural_key == row.natural_key and row.valid_from <= later.valid_from
+  require later.attributes.get(name) == row.attributes.get(name)
+  require every i in 0..original.size {
+    not (row.valid_from < original[i].valid_from <= later.valid_from
+      and rules.changes_at(original, i, name))
+  }
+
+  claim rules.is_given(taken, original, later, name)
+}
+
+proof fn more_are_given(taken: [Record], more: [Record], original: [Row], row: Row, name: Text) {
+  require rules.is_given(taken, original, row, name) and taken.is_prefix_of(more)
+  claim rules.is_given(more, original, row, name)
+}
