@@ -335,30 +335,66 @@ fn History.cut(edit self, position: Size, later_part: Row) -> List<Reassignment>
 // Replaces all the versions with `rows`, which have the old ones' keys and first days among them.
 // Each fact moves at most once, however many times its version was cut.
 pub fn History.replace_rows(edit self, take rows: List<Row>) -> Outcome {
-  var outcome = Outcome {}
-  for at in 0..rows.size {
-    position = @position_on(rows[at].valid_from) else panic("the first day stays the same")
-    was = @row_at(position)
-    if rows[at].key != was.key {
-      outcome.new_rows.push(rows[at])
-    } else if rows[at] != was {
-      outcome.rewritten.push(rows[at])
-    } else {
-      // It isn't written, so it mustn't differ from the warehouse's even in its attributes' order.
-      rows[at] = was
-    }
-  }
+  proved require lemmas.can_replace(@rows(), rows)
+  spec before = (old self).rows()
 
+  claim lemmas.is_settled(before, old rows, @rows())
+  claim rules.reports_rows(result, before, @rows()) and rules.lists_net_rows(result, before)
+  claim rules.reports_facts(result.reassigned, (old self).facts(), @facts())
+  claim @fact_ids() == (old self).fact_ids()
+
+  var outcome = @compare_rows(edit rows)
   facts = @facts()
+  proof lemmas.unbroken_rows_never_overlap(before)
+  prove every fact in facts { fact.date >= rows[0].valid_from }
   self = History.of_unbroken(rows)
   @adopt(facts)
   outcome.reassigned = moves_between(facts, @facts())
   outcome
 }
 
+// Returns the rows that are new or different. The others aren't written, so they're put back just
+// as the warehouse has them, down to the order of their attributes.
+fn History.compare_rows(self, edit rows: List<Row>) -> Outcome {
+  proved require lemmas.can_replace(@rows(), rows)
+  claim lemmas.is_settled(@rows(), old rows, rows) and lemmas.can_replace(@rows(), rows)
+  claim rules.reports_rows(result, @rows(), rows) and rules.lists_net_rows(result, @rows())
+
+  var outcome = Outcome {}
+  for at in 0..rows.size {
+    invariant lemmas.is_compared_until(at, @rows(), old rows, rows, outcome)
+
+    proof lemmas.unbroken_rows_never_overlap(old rows)
+    position = @position_on(rows[at].valid_from) else panic("the first day stays the same")
+    was = @row_at(position)
+    prove identical(was, @rows()[position])
+    proof lemmas.only_the_covering_version_can_match(@rows(), old rows, position, at)
+    if was.key != rows[at].key {
+      outcome.new_rows.push(rows[at])
+    } else if was != rows[at] {
+      outcome.rewritten.push(rows[at])
+    } else {
+      rows[at] = was
+    }
+
+    prove lemmas.settles(@rows(), (old rows)[at], rows[at])
+  }
+
+  proof lemmas.compared_rows_are_reported(@rows(), old rows, rows, outcome)
+  outcome
+}
+
 // Adds facts whose keys may be out of date, each to the version that covers its date.
 fn History.adopt(edit self, facts: [Fact]) {
-  for fact in facts {
+  proved require @facts().is_empty() and rules.has_distinct_ids(facts)
+  proved require every fact in facts { fact.date >= @row_at(0).valid_from }
+  claim identical(@rows(), (old self).rows())
+  claim lemmas.are_same_facts(facts, @facts())
+
+  for at, fact in facts {
+    invariant identical(@rows(), (old self).rows())
+    invariant lemmas.are_same_facts(facts[..at], @facts())
+
     key = @key_on(fact.date) else panic("a version covers each fact's date")
     @add_fact(Fact { ..fact, key }) catch _ { panic("that version covers the fact's date") }
   }
@@ -367,9 +403,14 @@ fn History.adopt(edit self, facts: [Fact]) {
 // Returns a move for each fact whose key is different, in date order.
 fn moves_between(before: [Fact], after: [Fact]) -> List<Reassignment> {
   require before.size == after.size
+  proved require lemmas.are_same_facts(before, after) and rules.has_distinct_ids(before)
+  claim rules.reports_facts(result, before, after)
 
   var moved = List<Size>()
   for at, was in before {
+    invariant moved.all_distinct(i => i)
+    invariant every i: Size { moved.has(i) == (i < at and before[i].key != after[i].key) }
+
     if was.key != after[at].key { moved.push(at) }
   }
 

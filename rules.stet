@@ -237,6 +237,18 @@ pub spec fn lists_rows_once(outcome: Outcome, date: Date, before: [Row]) -> Bool
     and has_distinct_keys(rewritten + outcome.new_rows)
 }
 
+// The outcome rewrites only versions that are different, and adds only those whose keys are new.
+// Each list is in date order, and has no key twice.
+pub spec fn lists_net_rows(outcome: Outcome, before: [Row]) -> Bool {
+  opaque
+  (every row in outcome.rewritten { not before.has(row) })
+    and (every row in outcome.new_rows { not has_key(before, row.key) })
+    and is_in_date_order(outcome.rewritten)
+    and is_in_date_order(outcome.new_rows)
+    and has_distinct_keys(outcome.rewritten)
+    and has_distinct_keys(outcome.new_rows)
+}
+
 pub spec fn is_in_date_order(rows: [Row]) -> Bool {
   every j in 0..rows.size {
     every i in 0..j { rows[i].valid_from < rows[j].valid_from }
