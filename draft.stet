@@ -14,7 +14,7 @@ pub type Draft {
   // The versions before the extract, from the earliest to the latest. A new member has none.
   pub readonly original: List<Row>,
   // How many of those have been put in `rows`.
-  pub readonly reached: Size,
+  reached: Size,
   // The versions up to the one that covers the latest record's date.
   pub readonly rows: List<Row>,
   // The attributes that are being carried forward, each with all the values that records have given
@@ -43,9 +43,7 @@ pub fn Draft.new(take original: List<Row>) -> Draft {
 // Takes the next record by date. Returns true if that started a version, which has `new_key`.
 pub fn Draft.add(edit self, record: Record, new_key: SurrogateKey) -> Bool {
   proved require @is_ready_for(record) and not @has_key(new_key)
-  claim identical(@original, old @original) and identical(@taken, old @taken + [record])
-  claim @rows.size > 0 and @rows[@rows.size - 1].valid_from <= record.date
-  claim @belongs_to(record.natural_key)
+  claim @adds(record, old self)
   claim every key: SurrogateKey {
     @has_key(key) == ((old self).has_key(key) or (result and key == new_key))
   }
@@ -71,9 +69,7 @@ fn Draft.apply_to_last(edit self, record: Record, new_key: SurrogateKey) -> Bool
   require @rows.size > 0
   proved require @is_ready_for(record) and not @has_key(new_key)
   proved require rules.is_true_on(@rows[@rows.size - 1], record.date)
-  claim identical(@original, old @original) and identical(@taken, old @taken + [record])
-  claim @rows.size > 0 and @rows[@rows.size - 1].valid_from <= record.date
-  claim @belongs_to(record.natural_key)
+  claim @adds(record, old self)
   claim every key: SurrogateKey {
     @has_key(key) == ((old self).has_key(key) or (result and key == new_key))
   }
@@ -132,12 +128,7 @@ fn remember(edit carried: Map<Text, List<Text?>>, values: Map<Text, Text?>) {
 
 // Brings in the rest of the original versions, once the last record has been added.
 pub fn Draft.finish(edit self) {
-  claim identical(@original, old @original) and identical(@taken, old @taken)
-  claim @reached == @original.size and @rows.size >= old @rows.size
-  claim every key: SurrogateKey { @has_key(key) == (old self).has_key(key) }
-  claim every natural_key: Text {
-    if (old self).belongs_to(natural_key) { @belongs_to(natural_key) }
-  }
+  claim @finishes(old self)
 
   while @reached < @original.size { @advance() }
 }
@@ -179,6 +170,8 @@ pub spec fn Draft.has_key(self, key: SurrogateKey) -> Bool {
   rules.has_key(@original, key) or rules.has_key(@rows, key)
 }
 
+pub spec fn Draft.is_finished(self) -> Bool { @reached == @original.size and @rows.size > 0 }
+
 pub spec fn Draft.belongs_to(self, natural_key: Text) -> Bool {
   rules.all_belong_to(natural_key, @original) and rules.all_belong_to(natural_key, @rows)
 }
@@ -190,9 +183,27 @@ pub spec fn Draft.is_ready_for(self, record: Record) -> Bool {
     and every earlier in @taken { earlier.date < record.date }
 }
 
+pub spec fn Draft.adds(self, record: Record, before: Draft) -> Bool {
+  identical(@original, before.original)
+    and identical(@taken, before.taken + [record])
+    and @belongs_to(record.natural_key)
+    and @rows.size > 0
+    and @rows[@rows.size - 1].valid_from <= record.date
+}
+
+pub spec fn Draft.finishes(self, before: Draft) -> Bool {
+  identical(@original, before.original)
+    and identical(@taken, before.taken)
+    and (before.rows.is_empty() or @is_finished())
+    and (every key: SurrogateKey { @has_key(key) == before.has_key(key) })
+    and every natural_key: Text {
+      if before.belongs_to(natural_key) { @belongs_to(natural_key) }
+    }
+}
+
 // What `finish` leaves: a whole history that has each record's values, and is otherwise as it was.
 pub proof fn is_right(draft: Draft) {
-  require draft.reached == draft.original.size and draft.rows.size > 0
+  require draft.is_finished()
   claim rules.is_unbroken(draft.rows) and rules.has_distinct_keys(draft.rows)
   claim rules.keeps_history(draft.taken, draft.original, draft.rows)
   claim every record in draft.taken { rules.is_true_in(record, draft.rows) }

@@ -1,7 +1,10 @@
-// Merges the records of an extract that have the same natural key and date.
+// Merges an extract's repeats, and hands its records in order to their members' drafts.
+
+part proofs/extract
 
 import time { Date }
-import ./rows { Record }
+import ./draft { Draft }
+import ./rows { Record, SurrogateKey }
 import ./rules
 
 // A record with its repeats merged in, and the place of the last of them in the extract.
@@ -45,6 +48,63 @@ fn Entry.add_repeat(edit self, place: Size, values: Map<Text, Text?>) {
   for name, value in values { @record.values[name] = value }
 }
 
+// Gives each draft its member's records, and finishes it. Returns the key after the last that they
+// took, or none if the keys ran out.
+pub fn fill_drafts(
+  edit drafts: Map<Text, Draft>,
+  take entries: List<Entry>,
+  first_key: SurrogateKey,
+) -> SurrogateKey? {
+  proved require has_no_repeats(entries) and are_started(drafts, entries, first_key)
+  claim match result {
+    some(next_key) =>
+      are_filled(old entries, old drafts, drafts) and share_keys(drafts, first_key, next_key)
+    none => Int(first_key) + (old entries).size > Int.max_value()
+  }
+
+  claim if (old drafts).is_empty() { result == first_key }
+
+  ordered = in_order(entries, drafts)
+  var next_key = first_key
+  for at, entry in ordered {
+    invariant Int(next_key) <= Int(first_key) + at
+    invariant share_keys(drafts, first_key, next_key)
+    invariant have_taken(ordered, at, old drafts, drafts)
+
+    spec before = drafts
+    spec key = next_key
+    if drafts[entry.record.natural_key].add(entry.record, next_key) {
+      next_key = try rows.key_after(next_key)
+    }
+
+    proof key_is_shared(before, drafts, entry.record.natural_key, first_key, key, next_key)
+    proof entry_is_taken(ordered, at, old drafts, before, drafts)
+  }
+
+  spec unfinished = drafts
+  finish_all(edit drafts)
+  proof finishing_fills(old entries, ordered, old drafts, unfinished, drafts, first_key, next_key)
+  next_key
+}
+
+// Returns the entries of the members that have drafts, by date and then by place.
+fn in_order(take entries: List<Entry>, drafts: Map<Text, Draft>) -> List<Entry> {
+  proved require has_no_repeats(entries)
+  claim is_in_order(old entries, drafts, result)
+
+  entries.retain(entry => drafts.has(entry.record.natural_key))
+  prove has_no_repeats(entries)
+  entries.sort_by(entry => (entry.record.date, entry.place))
+  prove has_no_repeats(entries)
+  entries
+}
+
+fn finish_all(edit drafts: Map<Text, Draft>) {
+  claim are_finished(old drafts, drafts)
+
+  for _, edit unfinished in drafts { unfinished.finish() }
+}
+
 // Each record has just one entry.
 pub spec fn are_merged(records: [Record], entries: [Entry]) -> Bool {
   entries.size <= records.size
@@ -67,5 +127,76 @@ pub spec fn is_merged(records: [Record], entry: Entry) -> Bool {
     and rules.is_repeat(records[entry.place], record)
     and every name: Text {
       record.values.get(name) == rules.last_value(records, record.natural_key, record.date, name)
+    }
+}
+
+// Each draft is its member's and has taken nothing yet. It has a record, and none that's too early.
+pub spec fn are_started(
+  drafts: Map<Text, Draft>,
+  entries: [Entry],
+  first_key: SurrogateKey,
+) -> Bool {
+  every natural_key, started in drafts {
+    started.taken.is_empty()
+      and started.belongs_to(natural_key)
+      and (every key: SurrogateKey {
+        if started.has_key(key) { key < first_key and rules.has_key(started.original, key) }
+      })
+      and (any entry in entries { entry.record.natural_key == natural_key })
+      and every entry in entries {
+        entry.record.natural_key != natural_key or started.is_ready_for(entry.record)
+      }
+  }
+}
+
+// Each draft has taken just its member's records, and is finished.
+pub spec fn are_filled(
+  entries: [Entry],
+  started: Map<Text, Draft>,
+  drafts: Map<Text, Draft>,
+) -> Bool {
+  opaque
+  (every natural_key: Text { drafts.has(natural_key) == started.has(natural_key) })
+    and every natural_key, filled in drafts {
+      identical(filled.original, started[natural_key].original)
+        and filled.is_finished()
+        and filled.belongs_to(natural_key)
+        and has_records_of(natural_key, entries, filled.taken)
+    }
+}
+
+pub spec fn has_records_of(natural_key: Text, entries: [Entry], taken: [Record]) -> Bool {
+  (every record in taken {
+    record.natural_key == natural_key and any entry in entries { identical(entry.record, record) }
+  })
+    and every entry in entries {
+      entry.record.natural_key != natural_key
+        or any record in taken { identical(entry.record, record) }
+    }
+}
+
+// The drafts' new keys are all those from `first_key` up to `next_key`, and no two share one.
+pub spec fn share_keys(
+  drafts: Map<Text, Draft>,
+  first_key: SurrogateKey,
+  next_key: SurrogateKey,
+) -> Bool {
+  opaque
+  first_key <= next_key
+    and (every natural_key, one in drafts {
+      every key: SurrogateKey {
+        if one.has_key(key) {
+          key < next_key
+            and rules.has_key(one.original, key) == (key < first_key)
+            and every name, other in drafts {
+              key < first_key or name == natural_key or not other.has_key(key)
+            }
+        }
+      }
+    })
+    and every key: SurrogateKey {
+      if first_key <= key < next_key {
+        any _, one in drafts { one.has_key(key) }
+      }
     }
 }

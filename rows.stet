@@ -6,6 +6,8 @@ import ./rules
 pub type SurrogateKey = distinct Int
 pub type FactId = distinct Int
 
+pub fn key_after(key: SurrogateKey) -> SurrogateKey? { SurrogateKey(try Int(key).checked_add(1)) }
+
 // One version of a customer, a product or another member of a dimension.
 pub data Row {
   key: SurrogateKey,

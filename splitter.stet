@@ -153,7 +153,7 @@ pub fn Dimension.add_member(
   if @histories.has(natural_key) { fail :natural_key_exists }
 
   key = @next_key
-  @next_key = key_after(key) else fail :out_of_keys
+  @next_key = rows.key_after(key) else fail :out_of_keys
   @natural_keys[key] = natural_key
   first = Row { key, natural_key, valid_from: date, attributes }
   @histories[natural_key] = History.new(first)
@@ -239,7 +239,7 @@ fn Dimension.apply_change(edit self, change: Change, may_split: Bool) -> Outcome
 
   new_key = @next_key
   if row.valid_from < change.date {
-    @next_key = key_after(new_key) else fail :out_of_keys
+    @next_key = rows.key_after(new_key) else fail :out_of_keys
     @natural_keys[new_key] = change.natural_key
   }
 
@@ -271,7 +271,7 @@ fn Dimension.apply_records(edit self, records: [Record], may_split: Bool) -> Out
 
   // Only drafting shows whether the keys will last, so nothing is changed until it's done.
   var drafts = @start_drafts(entries)
-  @next_key = fill_drafts(edit drafts, entries, @next_key) else fail :out_of_keys
+  @next_key = extract.fill_drafts(edit drafts, entries, @next_key) else fail :out_of_keys
   @apply_drafts(drafts)
 }
 
@@ -317,28 +317,6 @@ fn Dimension.matches(self, record: Record) -> Bool {
   history.row_at(position).matches(record.values)
 }
 
-// Gives each draft its records, by date and then by place. Returns the key after the last that they
-// took, or none if the keys ran out.
-fn fill_drafts(
-  edit drafts: Map<Text, Draft>,
-  take entries: List<Entry>,
-  first_key: SurrogateKey,
-) -> SurrogateKey? {
-  entries.retain(entry => drafts.has(entry.record.natural_key))
-  entries.sort_by(entry => (entry.record.date, entry.place))
-
-  var next_key = first_key
-  for entry in entries {
-    if drafts[entry.record.natural_key].add(entry.record, next_key) {
-      next_key = try key_after(next_key)
-    }
-  }
-
-  for _, edit filled in drafts { filled.finish() }
-
-  next_key
-}
-
 fn Dimension.apply_drafts(edit self, drafts: Map<Text, Draft>) -> Outcome {
   var outcome = Outcome {}
   for natural_key, finished in drafts {
@@ -364,8 +342,6 @@ fn Dimension.replace_versions(edit self, natural_key: Str, take versions: List<R
 
   outcome
 }
-
-fn key_after(key: SurrogateKey) -> SurrogateKey? { SurrogateKey(try Int(key).checked_add(1)) }
 
 // Returns the key of the version that covers a date, if there is one.
 pub fn Dimension.key_on(self, natural_key: Str, date: Date) -> SurrogateKey? {
