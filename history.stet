@@ -406,16 +406,23 @@ fn moves_between(before: [Fact], after: [Fact]) -> List<Reassignment> {
   proved require lemmas.are_same_facts(before, after) and rules.has_distinct_ids(before)
   claim rules.reports_facts(result, before, after)
 
-  var moved = List<Size>()
+  var moved = List<(Date, Size)>()
   for at, was in before {
-    invariant moved.all_distinct(i => i)
-    invariant every i: Size { moved.has(i) == (i < at and before[i].key != after[i].key) }
+    invariant moved.all_distinct(pair => pair.1)
+    invariant every pair in moved { pair.1 < at and before[pair.1].key != after[pair.1].key }
+    invariant every i in 0..at {
+      before[i].key == after[i].key or any pair in moved { pair.1 == i }
+    }
 
-    if was.key != after[at].key { moved.push(at) }
+    if was.key != after[at].key { moved.push((was.date, at)) }
   }
 
-  moved.sort_by(at => before[at].date)
-  moved.map(at => Reassignment { fact: before[at].id, from: before[at].key, to: after[at].key })
+  moved.sort()
+  moved.map(((_, at)) => Reassignment {
+    fact: before[at].id,
+    from: before[at].key,
+    to: after[at].key,
+  })
 }
 
 spec fn History.key_of(self, id: Id<Event>) -> SurrogateKey? {

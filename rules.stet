@@ -213,6 +213,10 @@ pub spec fn keeps_values_from(date: Date, name: Text, before: [Row], after: [Row
   }
 }
 
+pub spec fn is_empty(outcome: Outcome) -> Bool {
+  outcome.rewritten.is_empty() and outcome.new_rows.is_empty() and outcome.reassigned.is_empty()
+}
+
 // The outcome has every version that's new or different, as it now is.
 pub spec fn reports_rows(outcome: Outcome, before: [Row], after: [Row]) -> Bool {
   opaque
@@ -273,6 +277,23 @@ pub spec fn reports_facts(reassigned: [Reassignment], before: [Fact], after: [Fa
     }
 }
 
+// The facts are the same but for their keys, and each whose key is different is in the list.
+pub spec fn lists_moves(reassigned: [Reassignment], before: [Fact], after: [Fact]) -> Bool {
+  opaque
+  after.size == before.size and every i, was in before {
+    after[i] == Fact { ..was, key: after[i].key }
+      and (after[i].key == was.key or reassigned.has(move_of(was, after[i])))
+  }
+}
+
+// The move takes one of the facts from the key that it had to the different one that it has.
+pub spec fn is_made(move: Reassignment, before: [Fact], after: [Fact]) -> Bool {
+  opaque
+  move.from != move.to
+    and after.size == before.size
+    and any i in 0..before.size { move == move_of(before[i], after[i]) }
+}
+
 spec fn move_of(before: Fact, after: Fact) -> Reassignment {
   Reassignment { fact: before.id, from: before.key, to: after.key }
 }
@@ -303,6 +324,22 @@ pub spec fn last_value(records: [Record], natural_key: Text, date: Date, name: T
     last.values.get(name)
   } else {
     last_value(records[..records.size - 1], natural_key, date, name)
+  }
+}
+
+// Neither the record nor any of its repeats names an attribute.
+pub spec fn names_nothing(records: [Record], record: Record) -> Bool {
+  every name: Text {
+    last_value(records, record.natural_key, record.date, name) is none
+  }
+}
+
+// The version has each value that counts on the record's date.
+pub spec fn has_last_values(row: Row, records: [Record], record: Record) -> Bool {
+  every name: Text {
+    if last_value(records, record.natural_key, record.date, name) is some(value) {
+      row.attributes.get(name) == value
+    }
   }
 }
 

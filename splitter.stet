@@ -2,6 +2,8 @@
 
 pub module
 
+part proofs/splitter
+
 import time { Date }
 import ./draft { Draft }
 import ./extract { Entry }
@@ -251,6 +253,18 @@ fn Dimension.apply_change(edit self, change: Change, may_split: Bool) -> Outcome
 // different in them. It takes all of them or none, and refuses one that differs from a closed
 // version. An unknown natural key starts a member, so load every member that the records name.
 pub fn Dimension.apply_extract(edit self, records: [Record]) -> Outcome fails BadExtract {
+  claim if succeeds {
+    not (old self).finds_fault(records, may_split: false)
+      and is_extract_applied(records, old self, self, result)
+  } else {
+    identical(self, old self)
+  }
+
+  claim if fails refusal { (old self).can_refuse(refusal, records, may_split: false) }
+  claim if (old self).has_taken(records) {
+    succeeds and rules.is_empty(result) and identical(self, old self)
+  }
+
   @apply_records(records, may_split: false)
 }
 
@@ -259,25 +273,66 @@ pub fn Dimension.apply_extract(edit self, records: [Record]) -> Outcome fails Ba
 pub restricted fn Dimension.apply_extract_splitting_closed(edit self, records: [Record]) -> Outcome
     fails BadExtract {
   weakens "Closed versions are rewritten and their facts are moved, so past reports can change."
+  claim if succeeds {
+    not (old self).finds_fault(records, may_split: true)
+      and is_extract_applied(records, old self, self, result)
+  } else {
+    identical(self, old self)
+  }
+
+  claim if fails refusal { (old self).can_refuse(refusal, records, may_split: true) }
+  claim if (old self).has_taken(records) {
+    succeeds and rules.is_empty(result) and identical(self, old self)
+  }
 
   @apply_records(records, may_split: true)
 }
 
 fn Dimension.apply_records(edit self, records: [Record], may_split: Bool) -> Outcome
     fails BadExtract {
+  claim if succeeds {
+    not (old self).finds_fault(records, may_split)
+      and is_extract_applied(records, old self, self, result)
+  } else {
+    identical(self, old self)
+  }
+
+  claim if fails refusal { (old self).can_refuse(refusal, records, may_split) }
+  claim if (old self).has_taken(records) {
+    succeeds and rules.is_empty(result) and identical(self, old self)
+  }
+
+  claim may_split or keeps_all_closed(old self, self)
+
   entries = extract.merge_repeats(records)
   faults = @faults_of(entries, may_split)
+  proof faults_are_the_records(self, records, entries, faults, may_split)
+  proof taken_entries_match(self, records, entries, may_split)
   if faults.size > 0 { fail :at_fault(faults) }
 
   // Only drafting shows whether the keys will last, so nothing is changed until it's done.
   var drafts = @start_drafts(entries)
-  @next_key = extract.fill_drafts(edit drafts, entries, @next_key) else fail :out_of_keys
-  @apply_drafts(drafts)
+  prove if @has_taken(records) { drafts.is_empty() }
+  spec started = drafts
+  spec merged = entries
+  proof drafts_are_started(self, entries, drafts, may_split)
+  next_key = extract.fill_drafts(edit drafts, entries, @next_key) else fail :out_of_keys
+  proof filled_drafts_fit(self, merged, started, drafts, next_key)
+  outcome = @apply_drafts(drafts, next_key)
+  proof drafts_apply_the_records(records, merged, started, drafts, old self, self, may_split)
+  proof new_keys_are_in_a_row(merged, started, drafts, old self, self, outcome)
+  outcome
 }
 
 fn Dimension.faults_of(self, entries: [Entry], may_split: Bool) -> List<Fault> {
+  proved require entries.all_distinct(entry => entry.place)
+  claim are_faults(self, entries, result, may_split) and is_in_list_order(result)
+
   var faults = List<Fault>()
-  for entry in entries {
+  for at, entry in entries {
+    invariant are_faults(self, entries[..at], faults, may_split)
+    invariant faults.all_distinct(fault => fault.place)
+
     if @fault_of(entry.record, may_split) is some(reason) {
       faults.push(Fault { place: entry.place, reason })
     }
@@ -288,20 +343,30 @@ fn Dimension.faults_of(self, entries: [Entry], may_split: Bool) -> List<Fault> {
 }
 
 fn Dimension.fault_of(self, record: Record, may_split: Bool) -> Refusal? {
+  claim every reason: Refusal {
+    (result == reason) == is_against(reason, record, @versions_of(record.natural_key), may_split)
+  }
+
   if record.values.is_empty() { return :no_values }
   history = try @histories.get(record.natural_key)
+  proof lemmas.unbroken_rows_never_overlap(history.rows())
   position =
     history.position_on(record.date) else return :before_first_version(history.row_at(0).valid_from)
 
   row = history.row_at(position)
+  prove identical(@versions_of(record.natural_key)[position], row)
   if may_split or not row.is_closed() or row.matches(record.values) { return none }
   :inside_closed_version(row.key)
 }
 
-// Returns a draft for each member that's new or that a record differs from. Most have neither.
+// Returns a draft for each member that's new or that a record differs from. Most are neither.
 fn Dimension.start_drafts(self, entries: [Entry]) -> Map<Text, Draft> {
+  claim are_needed(self, entries, result)
+
   var drafts = Map<Text, Draft>()
-  for entry in entries {
+  for at, entry in entries {
+    invariant are_needed(self, entries[..at], drafts)
+
     natural_key = entry.record.natural_key
     if not drafts.has(natural_key) and not @matches(entry.record) {
       drafts[natural_key] = Draft.new(@versions_of(natural_key))
@@ -312,25 +377,67 @@ fn Dimension.start_drafts(self, entries: [Entry]) -> Map<Text, Draft> {
 }
 
 fn Dimension.matches(self, record: Record) -> Bool {
+  claim result == rules.is_true_in(record, @versions_of(record.natural_key))
+
   history = @histories.get(record.natural_key) else return false
   position = history.position_on(record.date) else return false
+  prove identical(@versions_of(record.natural_key)[position], history.row_at(position))
   history.row_at(position).matches(record.values)
 }
 
-fn Dimension.apply_drafts(edit self, drafts: Map<Text, Draft>) -> Outcome {
-  var outcome = Outcome {}
-  for natural_key, finished in drafts {
-    Outcome { rewritten, new_rows, reassigned } = @replace_versions(natural_key, finished.rows)
-    outcome.rewritten.append(rewritten)
-    outcome.new_rows.append(new_rows)
-    outcome.reassigned.append(reassigned)
+fn Dimension.apply_drafts(edit self, drafts: Map<Text, Draft>, next_key: SurrogateKey) -> Outcome {
+  proved require next_key >= @next_key and fit(drafts, self, next_key)
+  claim @next_key == next_key and is_net(result, old self, self)
+  claim every natural_key: Text {
+    is_drafted(natural_key, drafts.get(natural_key), old self, self)
   }
 
+  claim if drafts.is_empty() and next_key == old @next_key {
+    rules.is_empty(result) and identical(self, old self)
+  }
+
+  @next_key = next_key
+  var outcome = Outcome {}
+  proof nothing_is_net(old self, self)
+  for natural_key, finished in drafts {
+    invariant @next_key == next_key and is_net(outcome, old self, self)
+    invariant every name: Text {
+      is_drafted(name, if _rest.has(name) { none } else { drafts.get(name) }, old self, self)
+    }
+
+    invariant if drafts.is_empty() and next_key == old @next_key {
+      rules.is_empty(outcome) and identical(self, old self)
+    }
+
+    spec before = self
+    spec so_far = outcome
+    proof draft_can_replace(natural_key, drafts, old self, self)
+    own = @replace_versions(natural_key, finished.rows)
+    spec added = own
+    outcome.rewritten.append(own.rewritten)
+    outcome.new_rows.append(own.new_rows)
+    outcome.reassigned.append(own.reassigned)
+    proof outcomes_add_up(natural_key, old self, before, self, so_far, added, outcome)
+  }
+
+  spec unsorted = outcome
   outcome.new_rows.sort_by(row => row.key)
+  proof sorting_keeps_it_net(unsorted, outcome, old self, self)
   outcome
 }
 
 fn Dimension.replace_versions(edit self, natural_key: Str, take versions: List<Row>) -> Outcome {
+  proved require lemmas.can_replace(@versions_of(natural_key), versions)
+  proved require rules.all_belong_to(natural_key, versions)
+  proved require every row in versions { @is_free_for(natural_key, row.key) }
+  claim lemmas.is_settled(
+    (old self).versions_of(natural_key),
+    old versions,
+    @versions_of(natural_key),
+  )
+  claim is_reported(natural_key, result, old self, self)
+  claim keeps_others(natural_key, old self, self) and @next_key == old @next_key
+
   outcome = if edit @histories.get(natural_key) is some(history) {
     history.replace_rows(versions)
   } else {
@@ -338,9 +445,20 @@ fn Dimension.replace_versions(edit self, natural_key: Str, take versions: List<R
     Outcome { new_rows: versions }
   }
 
-  for row in outcome.new_rows { @natural_keys[row.key] = natural_key }
-
+  spec now = @histories[natural_key].rows()
+  proof keys_are_owned(old self)
+  proof only_new_rows_need_owners(natural_key, old self, old versions, now, outcome)
+  record_owner(edit @natural_keys, outcome.new_rows, natural_key)
   outcome
+}
+
+fn record_owner(edit natural_keys: Map<SurrogateKey, Text>, new_rows: [Row], natural_key: Str) {
+  claim every key: SurrogateKey {
+    natural_keys.get(key)
+      == if rules.has_key(new_rows, key) { some(natural_key) } else { (old natural_keys).get(key) }
+  }
+
+  for row in new_rows { natural_keys[row.key] = natural_key }
 }
 
 // Returns the key of the version that covers a date, if there is one.
@@ -447,6 +565,171 @@ pub spec fn is_applied(
     and (every row in outcome.new_rows { before.next_key <= row.key < after.next_key })
     and Int(after.next_key) == Int(before.next_key) + outcome.new_rows.size
     and keeps_others(change.natural_key, before, after)
+}
+
+// The record at `place` is the last of its repeats, and the reason is the first that's true of
+// them.
+pub spec fn Dimension.is_at_fault(
+  self,
+  records: [Record],
+  place: Int,
+  reason: Refusal,
+  may_split: Bool,
+) -> Bool {
+  opaque
+  rules.is_last(records, place) and {
+    record = records[place]
+    versions = @versions_of(record.natural_key)
+    rules.names_nothing(records, record) == (reason is :no_values) and match reason {
+      :no_values => true
+      :before_first_version(first_day) =>
+        versions.size > 0 and record.date < first_day == versions[0].valid_from
+      :inside_closed_version(key) => not may_split and any row in versions {
+        row.key == key
+          and row.valid_to is not none
+          and rules.is_true_on(row, record.date)
+          and not rules.has_last_values(row, records, record)
+      }
+      :unknown_natural_key | :natural_key_exists | :out_of_keys => false
+    }
+  }
+}
+
+pub spec fn Dimension.finds_fault(self, records: [Record], may_split: Bool) -> Bool {
+  any place in 0..records.size {
+    any reason: Refusal { @is_at_fault(records, place, reason, may_split) }
+  }
+}
+
+// The refusal lists just the records that are at fault. Or there are none, and there are fewer keys
+// left than records.
+pub spec fn Dimension.can_refuse(
+  self,
+  refusal: BadExtract,
+  records: [Record],
+  may_split: Bool,
+) -> Bool {
+  match refusal {
+    :at_fault(faults) => faults.size > 0 and @lists_faults(faults, records, may_split)
+    :out_of_keys =>
+      not @finds_fault(records, may_split) and Int(@next_key) + records.size > Int.max_value()
+  }
+}
+
+pub spec fn Dimension.lists_faults(
+  self,
+  faults: [Fault],
+  records: [Record],
+  may_split: Bool,
+) -> Bool {
+  opaque
+  is_in_list_order(faults)
+    and (every fault in faults { @is_at_fault(records, fault.place, fault.reason, may_split) })
+    and every place in 0..records.size {
+      every reason: Refusal {
+        if @is_at_fault(records, place, reason, may_split) {
+          any fault in faults { fault.place == place and fault.reason == reason }
+        }
+      }
+    }
+}
+
+spec fn is_in_list_order(faults: [Fault]) -> Bool {
+  every j in 0..faults.size {
+    every i in 0..j { faults[i].place < faults[j].place }
+  }
+}
+
+// Each record has values that count, and they're all true on its date.
+pub spec fn Dimension.has_taken(self, records: [Record]) -> Bool {
+  opaque
+  every record in records { @has_values_of(records, record) }
+}
+
+spec fn Dimension.has_values_of(self, records: [Record], record: Record) -> Bool {
+  not rules.names_nothing(records, record) and any row in @versions_of(record.natural_key) {
+    rules.is_true_on(row, record.date) and rules.has_last_values(row, records, record)
+  }
+}
+
+// What an accepted extract does.
+pub spec fn is_extract_applied(
+  records: [Record],
+  before: Dimension,
+  after: Dimension,
+  outcome: Outcome,
+) -> Bool {
+  after.has_taken(records)
+    and keeps_histories(records, before, after)
+    and is_net(outcome, before, after)
+    and has_keys_between(before.next_key, after.next_key, outcome.new_rows)
+}
+
+// No member's past is altered but by its own records, and one that has none is untouched.
+pub spec fn keeps_histories(records: [Record], before: Dimension, after: Dimension) -> Bool {
+  opaque
+  every natural_key: Text {
+    rules.keeps_history(records, before.versions_of(natural_key), after.versions_of(natural_key))
+      and (is_untouched(natural_key, before, after)
+        or any record in records { record.natural_key == natural_key })
+  }
+}
+
+// The rows have the keys from `first` up to `next`, with none skipped.
+pub spec fn has_keys_between(first: SurrogateKey, next: SurrogateKey, new_rows: [Row]) -> Bool {
+  opaque
+  every key: SurrogateKey { rules.has_key(new_rows, key) == (first <= key < next) }
+}
+
+pub spec fn is_net(outcome: Outcome, before: Dimension, after: Dimension) -> Bool {
+  has_net_rows(outcome.rewritten, outcome.new_rows, before, after)
+    and has_net_moves(outcome.reassigned, before, after)
+}
+
+// Just the versions that are different or new are listed, once each and as they now are.
+pub spec fn has_net_rows(
+  rewritten: [Row],
+  new_rows: [Row],
+  before: Dimension,
+  after: Dimension,
+) -> Bool {
+  opaque
+  (every natural_key: Text {
+    every row in after.versions_of(natural_key) {
+      rules.lists(before.versions_of(natural_key), row)
+        or rules.lists(rewritten, row)
+        or rules.lists(new_rows, row)
+    }
+  })
+    and (every row in rewritten {
+      rules.lists(after.versions_of(row.natural_key), row)
+        and rules.has_key(before.versions_of(row.natural_key), row.key)
+        and not before.versions_of(row.natural_key).has(row)
+    })
+    and (every row in new_rows {
+      rules.lists(after.versions_of(row.natural_key), row)
+        and not rules.has_key(before.versions_of(row.natural_key), row.key)
+    })
+    and rules.has_distinct_keys(rewritten)
+    and rules.has_distinct_keys(new_rows)
+}
+
+// No fact is lost, and just those whose keys are different are listed, once each.
+pub spec fn has_net_moves(moves: [Reassignment], before: Dimension, after: Dimension) -> Bool {
+  opaque
+  moves.all_distinct(move => move.fact)
+    and (every natural_key: Text {
+      rules.lists_moves(moves, before.facts_of(natural_key), after.facts_of(natural_key))
+    })
+    and every move in moves {
+      any natural_key: Text {
+        rules.is_made(move, before.facts_of(natural_key), after.facts_of(natural_key))
+      }
+    }
+}
+
+pub spec fn is_untouched(natural_key: Text, before: Dimension, after: Dimension) -> Bool {
+  identical(after.histories.get(natural_key), before.histories.get(natural_key))
 }
 
 // Every other natural key has the versions and the facts that it had.
