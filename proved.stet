@@ -8,7 +8,7 @@ part proofs/changes
 import time { Date }
 import ./lemmas
 import ./rules
-import ./splitter { Change, Dimension, Outcome, Refusal, Row }
+import ./splitter { BadExtract, Change, Dimension, Outcome, Record, Refusal, Row }
 import ./warehouse
 
 // A join on the surrogate key never finds two rows, of one customer or of two.
@@ -85,4 +85,58 @@ pub fn corrections_never_undo_a_change(
     rules.has_value_on(now, change.date, name, change.values[name])
       and rules.keeps_values_from(change.date, name, changed, now),
   )
+}
+
+// A loader that doesn't know whether a night went in can take it again, with or without permission.
+pub fn an_extract_can_be_taken_again(
+  edit dimension: Dimension,
+  records: [Record],
+  may_split: Bool,
+  may_split_again: Bool,
+) -> ProofOnly<Bool> fails BadExtract {
+  claim if fails refusal { (old dimension).can_refuse(refusal, records, may_split) }
+  claim if succeeds { result }
+
+  _ = apply_extract(edit dimension, records, may_split)
+  spec taken = dimension
+  again = apply_extract(edit dimension, records, may_split_again)
+  proof_only(rules.is_empty(again) and identical(dimension, taken))
+}
+
+pub fn apply_extract(edit dimension: Dimension, records: [Record], may_split: Bool) -> Outcome
+    fails BadExtract {
+  if may_split {
+    dimension.apply_extract_splitting_closed(records)
+  } else {
+    dimension.apply_extract(records)
+  }
+}
+
+// An attribute is as it was on a day, if each record that names it is dated after that day, or
+// before a change to it that had happened by then.
+pub proof fn an_extract_undoes_nothing(
+  records: [Record],
+  before: Dimension,
+  after: Dimension,
+  outcome: Outcome,
+  natural_key: Text,
+  name: Text,
+  day: Date,
+  value: Text?,
+) {
+  spec earlier = before.versions_of(natural_key)
+
+  require splitter.is_extract_applied(records, before, after, outcome)
+  require rules.has_value_on(earlier, day, name, value)
+  require every record in records {
+    if record.natural_key == natural_key and record.values.has(name) and record.date <= day {
+      any date: Date {
+        record.date < date <= day and rules.changes_on(earlier, date, name)
+      }
+    }
+  }
+
+  claim rules.has_value_on(after.versions_of(natural_key), day, name, value)
+
+  value_is_spared(records, natural_key, earlier, after.versions_of(natural_key), name, day, value)
 }

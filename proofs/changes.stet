@@ -217,3 +217,40 @@ proof fn kept_value_is_on_its_date(
     and rules.has_value_on(before, date, name, value)
   claim rules.has_value_on(after, date, name, value)
 }
+
+proof fn value_is_spared(
+  records: [Record],
+  natural_key: Text,
+  before: [Row],
+  after: [Row],
+  name: Text,
+  day: Date,
+  value: Text?,
+) {
+  require rules.is_unbroken(before) and rules.is_unbroken(after)
+  require rules.all_belong_to(natural_key, after) and rules.keeps_history(records, before, after)
+  require rules.has_value_on(before, day, name, value)
+  require every record in records {
+    if record.natural_key == natural_key and record.values.has(name) and record.date <= day {
+      any date: Date {
+        record.date < date <= day and rules.changes_on(before, date, name)
+      }
+    }
+  }
+
+  claim rules.has_value_on(after, day, name, value)
+
+  lemmas.unbroken_rows_never_overlap(before)
+  lemmas.unbroken_rows_never_overlap(after)
+  prove after[0].valid_from <= day
+  if after.find_last_where(row => row.valid_from <= day) is some(at) {
+    prove rules.is_true_on(after[at], day)
+
+    // Versions are only ever cut, so the one that covers the day lies inside the one that did.
+    prove every was in before {
+      was.valid_from > day or was.valid_from <= after[at].valid_from
+    }
+
+    prove not rules.is_given(records, before, after[at], name)
+  }
+}
