@@ -7,8 +7,8 @@ import time { Date }
 import ./proved
 import ./rules
 import ./splitter {
-  BadFact, BadRows, Change, Dimension, Fact, FactId, Outcome, Reassignment, Refusal, Row,
-  SurrogateKey,
+  BadExtract, BadFact, BadRows, Change, Dimension, Fact, FactId, Outcome, Reassignment, Record,
+  Refusal, Row, SurrogateKey,
 }
 
 pub type RowTable = Map<SurrogateKey, Row>
@@ -81,6 +81,27 @@ pub fn Warehouse.apply(edit self, edit dimension: Dimension, change: Change, may
   move_facts(edit @facts, outcome.reassigned)
   proof written_rows_match(old @rows, @rows, change, old dimension, dimension, outcome)
   proof moved_facts_match(old @facts, @facts, change, old dimension, dimension, outcome)
+}
+
+// Applies an extract, and writes its net outcome in the same way.
+pub fn Warehouse.apply_extract(
+  edit self,
+  edit dimension: Dimension,
+  records: [Record],
+  may_split: Bool,
+) fails BadExtract | Conflict {
+  proved require @mirrors(dimension)
+  claim if fails BadExtract(refusal) { (old dimension).can_refuse(refusal, records, may_split) }
+  claim if succeeds { dimension.has_taken(records) }
+  claim @mirrors(dimension) and not fails Conflict
+
+  outcome = proved.apply_extract(edit dimension, records, may_split)
+  proof net_rows_can_be_written(@rows, old dimension, dimension, outcome)
+  proof net_moves_can_be_made(@facts, old dimension, dimension, outcome.reassigned)
+  write_rows(edit @rows, outcome)
+  move_facts(edit @facts, outcome.reassigned)
+  proof net_rows_match(old @rows, @rows, records, old dimension, dimension, outcome)
+  proof net_moves_match(old @facts, @facts, old dimension, dimension, outcome.reassigned)
 }
 
 pub fn Warehouse.add_member(

@@ -1,4 +1,4 @@
-import ./tests/helpers { ann_rows, change, day, fact, key }
+import ./tests/helpers { ann_rows, change, day, fact, key, record }
 
 // The claims say nothing unless a warehouse can start out as a mirror, and go on from there.
 test "the proved loader follows a dimension through each kind of call" {
@@ -8,6 +8,18 @@ test "the proved loader follows a dimension through each kind of call" {
   warehouse.apply(edit dimension, change("03-10", "region", "North"), may_split: true)
   warehouse.apply(edit dimension, change("08-01", "tier", none), may_split: false)
   warehouse.add_member(edit dimension, "bob", day("09-01"), Map())
+
+  rows = warehouse.rows.values().sorted_by(row => row.valid_from)
+  expect rows == dimension.versions_of("ann") + dimension.versions_of("bob")
+  expect warehouse.facts.values() == [fact(1, "03-20", 10)]
+}
+
+test "the proved loader follows a dimension through an extract" {
+  var warehouse = Warehouse { rows: Map.of(ann_rows(), row => (row.key, row)), facts: Map() }
+  var dimension = warehouse.load(key(10))
+  warehouse.add_fact(edit dimension, fact(1, "03-20", 1))
+  night = [record("bob", "10-01", [("tier", "gold")]), record("ann", "03-15", [("tier", "gold")])]
+  warehouse.apply_extract(edit dimension, night, may_split: true)
 
   rows = warehouse.rows.values().sorted_by(row => row.valid_from)
   expect rows == dimension.versions_of("ann") + dimension.versions_of("bob")

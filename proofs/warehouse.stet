@@ -275,3 +275,155 @@ proof fn new_fact_matches(
     prove has_all(table, before.facts_of(name))
   }
 }
+
+proof fn net_rows_can_be_written(
+  table: RowTable,
+  before: Dimension,
+  after: Dimension,
+  outcome: Outcome,
+) {
+  require has_rows_of(table, before)
+  require splitter.has_net_rows(outcome.rewritten, outcome.new_rows, before, after)
+  require splitter.has_keys_between(before.next_key, after.next_key, outcome.new_rows)
+  claim can_write(table, outcome)
+  claim every row in outcome.rewritten {
+    table.get(row.key) is some(was) and was.natural_key == row.natural_key
+  }
+
+  keys_are_below_next(table, before)
+  prove every row in outcome.rewritten {
+    table.get(row.key) is some(was) and was.natural_key == row.natural_key
+  } by {
+    prove has_just(table, row.natural_key, before.versions_of(row.natural_key))
+  }
+
+  prove every row in outcome.new_rows { not table.has(row.key) } by {
+    prove rules.has_key(outcome.new_rows, row.key)
+  }
+}
+
+proof fn net_rows_match(
+  table: RowTable,
+  written: RowTable,
+  records: [Record],
+  before: Dimension,
+  after: Dimension,
+  outcome: Outcome,
+) {
+  require has_rows_of(table, before)
+    and splitter.is_extract_applied(records, before, after, outcome)
+  require is_written(table, written, outcome.rewritten + outcome.new_rows)
+  claim has_rows_of(written, after)
+
+  listed = outcome.rewritten + outcome.new_rows
+  net_rows_can_be_written(table, before, after, outcome)
+  prove every row in listed { rules.lists(after.versions_of(row.natural_key), row) }
+  prove every row in listed {
+    if table.get(row.key) is some(was) { was.natural_key == row.natural_key }
+  }
+
+  prove every name: Text { has_just(written, name, after.versions_of(name)) } by {
+    member_rows_match(
+      table,
+      written,
+      name,
+      before.versions_of(name),
+      after.versions_of(name),
+      listed,
+    )
+  }
+}
+
+proof fn member_rows_match(
+  table: RowTable,
+  written: RowTable,
+  natural_key: Text,
+  before: [Row],
+  after: [Row],
+  listed: [Row],
+) {
+  require has_just(table, natural_key, before) and is_written(table, written, listed)
+  require rules.keeps_versions(before, after) and rules.has_distinct_keys(after)
+  require rules.all_belong_to(natural_key, after)
+  require every row in after { rules.lists(before, row) or rules.lists(listed, row) }
+  require every row in listed { row.natural_key != natural_key or rules.lists(after, row) }
+  require every row in listed {
+    if table.get(row.key) is some(was) { was.natural_key == row.natural_key }
+  }
+
+  claim has_just(written, natural_key, after)
+
+  prove every row in after { identical(written.get(row.key), some(row)) }
+}
+
+proof fn net_moves_can_be_made(
+  table: FactTable,
+  before: Dimension,
+  after: Dimension,
+  moves: [Reassignment],
+) {
+  require has_facts_of(table, before) and splitter.has_net_moves(moves, before, after)
+  claim can_move(table, moves)
+
+  prove every move in moves {
+    every name: Text {
+      if rules.is_made(move, before.facts_of(name), after.facts_of(name)) {
+        table.get(move.fact) is some(fact) and fact.key == move.from
+      }
+    }
+  } by {
+    prove has_all(table, before.facts_of(name))
+  }
+}
+
+proof fn net_moves_match(
+  table: FactTable,
+  moved: FactTable,
+  before: Dimension,
+  after: Dimension,
+  moves: [Reassignment],
+) {
+  require has_facts_of(table, before) and splitter.has_net_moves(moves, before, after)
+  require is_moved(table, moved, moves)
+  claim has_facts_of(moved, after)
+
+  prove every name: Text { has_all(moved, after.facts_of(name)) } by {
+    prove every move in moves {
+      every other: Text {
+        if rules.is_made(move, before.facts_of(other), after.facts_of(other)) {
+          other == name or not rules.has_id(before.facts_of(name), move.fact)
+        }
+      }
+    } by {
+      proved.one_fact_for_each_id(before, name, other)
+    }
+
+    member_facts_match(table, moved, before.facts_of(name), after.facts_of(name), moves)
+  }
+
+  prove every name: Text {
+    every id: FactId {
+      rules.has_id(before.facts_of(name), id) == rules.has_id(after.facts_of(name), id)
+    }
+  } by {
+    prove rules.lists_moves(moves, before.facts_of(name), after.facts_of(name))
+  }
+
+  prove every id, _ in moved { after.has_fact(id) } by { prove before.has_fact(id) }
+}
+
+proof fn member_facts_match(
+  table: FactTable,
+  moved: FactTable,
+  before: [Fact],
+  after: [Fact],
+  moves: [Reassignment],
+) {
+  require has_all(table, before) and rules.has_distinct_ids(before)
+  require rules.lists_moves(moves, before, after) and is_moved(table, moved, moves)
+  require every move in moves {
+    rules.is_made(move, before, after) or not rules.has_id(before, move.fact)
+  }
+
+  claim has_all(moved, after)
+}
