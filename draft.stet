@@ -20,6 +20,7 @@ pub type Draft {
   // The attributes that are being carried forward, each with all the values that records have given
   // it since an original version last changed it.
   carried: Map<Text, List<Text?>> = Map(),
+  // The records that have been added.
   pub readonly taken: ProofOnly<List<Record>> = proof_only(List<Record>()),
 }
   claim is_laid_out(@original, @reached, @rows)
@@ -55,7 +56,6 @@ pub fn Draft.add(edit self, record: Record, new_key: SurrogateKey) -> Bool {
   }
 
   while @reached < @original.size and @original[@reached].valid_from <= record.date {
-    invariant identical(@original, old @original) and identical(@taken, old @taken)
     invariant @is_ready_for(record) and @rows.size > 0
     invariant every key: SurrogateKey { @has_key(key) == (old self).has_key(key) }
 
@@ -65,6 +65,8 @@ pub fn Draft.add(edit self, record: Record, new_key: SurrogateKey) -> Bool {
   @apply_to_last(record, new_key)
 }
 
+// Applies a record's differences to the last row, which covers its date. Returns true if it was
+// cut.
 fn Draft.apply_to_last(edit self, record: Record, new_key: SurrogateKey) -> Bool {
   require @rows.size > 0
   proved require @is_ready_for(record) and not @has_key(new_key)
@@ -99,12 +101,6 @@ fn Draft.apply_to_last(edit self, record: Record, new_key: SurrogateKey) -> Bool
     values,
   )
   proof still_alters_only(old @taken, @taken, @original, @reached, old @rows, @rows, @carried)
-  prove if not is_cut {
-    every name: Text {
-      if rules.changes_at(old @rows, last, name) { rules.changes_at(@rows, last, name) }
-    }
-  }
-
   proof still_remembers(@original, @reached, old @rows, @rows)
   proof record_spares_the_past(
     old @taken,
@@ -148,12 +144,6 @@ fn Draft.advance(edit self) {
   proof carrying_goes_on(@taken, @original, @reached, old @rows, @rows, old @carried, @carried)
   @reached += 1
   proof still_alters_only(@taken, @taken, @original, @reached, old @rows, @rows, @carried)
-  prove every name: Text {
-    if was.changes(name, origin) { rules.changes_at(@rows, @rows.size - 1, name) }
-  } by {
-    cases (old @carried).has(name)
-  }
-
   proof still_remembers(@original, @reached, old @rows, @rows)
   proof carrying_spares_the_past(
     @taken,

@@ -67,7 +67,6 @@ pub fn fill_drafts(
   ordered = in_order(entries, drafts)
   var next_key = first_key
   for at, entry in ordered {
-    invariant Int(next_key) <= Int(first_key) + at
     invariant share_keys(drafts, first_key, next_key)
     invariant have_taken(ordered, at, old drafts, drafts)
 
@@ -93,9 +92,7 @@ fn in_order(take entries: List<Entry>, drafts: Map<Text, Draft>) -> List<Entry> 
   claim is_in_order(old entries, drafts, result)
 
   entries.retain(entry => drafts.has(entry.record.natural_key))
-  prove has_no_repeats(entries)
   entries.sort_by(entry => (entry.record.date, entry.place))
-  prove has_no_repeats(entries)
   entries
 }
 

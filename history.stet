@@ -346,7 +346,6 @@ pub fn History.replace_rows(edit self, take rows: List<Row>) -> Outcome {
   var outcome = @compare_rows(edit rows)
   facts = @facts()
   proof lemmas.unbroken_rows_never_overlap(before)
-  prove every fact in facts { fact.date >= rows[0].valid_from }
   self = History.of_unbroken(rows)
   @adopt(facts)
   outcome.reassigned = moves_between(facts, @facts())
@@ -392,7 +391,6 @@ fn History.adopt(edit self, facts: [Fact]) {
   claim lemmas.are_same_facts(facts, @facts())
 
   for at, fact in facts {
-    invariant identical(@rows(), (old self).rows())
     invariant lemmas.are_same_facts(facts[..at], @facts())
 
     key = @key_on(fact.date) else panic("a version covers each fact's date")

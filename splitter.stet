@@ -349,7 +349,6 @@ fn Dimension.fault_of(self, record: Record, may_split: Bool) -> Refusal? {
 
   if record.values.is_empty() { return :no_values }
   history = try @histories.get(record.natural_key)
-  proof lemmas.unbroken_rows_never_overlap(history.rows())
   position =
     history.position_on(record.date) else return :before_first_version(history.row_at(0).valid_from)
 

@@ -242,7 +242,6 @@ proof fn value_is_spared(
 
   lemmas.unbroken_rows_never_overlap(before)
   lemmas.unbroken_rows_never_overlap(after)
-  prove after[0].valid_from <= day
   if after.find_last_where(row => row.valid_from <= day) is some(at) {
     prove rules.is_true_on(after[at], day)
 

@@ -208,8 +208,6 @@ proof fn still_alters_only(
           rules.is_given(now_taken, original, after[i], name)
         }
       }
-    } by {
-      more_are_given(taken, now_taken, original, before[i], name)
     }
   }
 }
@@ -262,7 +260,6 @@ proof fn record_spares_the_past(
   claim spares_the_past(taken + [record], original, reached, after, now_carried)
 
   now_taken = taken + [record]
-  prove identical(now_taken[taken.size], record)
   prove every date: Date {
     if differs_before(date, taken, original) { differs_before(date, now_taken, original) }
   }

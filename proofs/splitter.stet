@@ -180,12 +180,6 @@ proof fn faults_are_the_records(
   } by {
     merging_changes_no_verdict(dimension, records, entry, may_split)
   }
-
-  prove every place in 0..records.size {
-    if rules.is_last(records, place) {
-      any entry in entries { entry.place == place }
-    }
-  }
 }
 
 // An extract that has been taken is one whose entries all match, so it has no faults.
@@ -213,7 +207,6 @@ proof fn taken_entries_match(
     merging_changes_no_verdict(dimension, records, entry, may_split)
   }
 
-  prove every entry in entries { rules.is_repeat(entry.record, records[entry.place]) }
   prove every entry in entries {
     every reason: Refusal {
       if entry.record.values.size > 0 and dimension.agrees_with(entry) {
@@ -324,7 +317,6 @@ proof fn only_new_rows_need_owners(
     }
   }
 
-  keys_are_owned(before)
   prove every row in now {
     row.natural_key == natural_key and before.is_free_for(natural_key, row.key)
   }
@@ -389,9 +381,6 @@ proof fn rows_add_up(
   prove every row in own.new_rows {
     row.natural_key == natural_key and after.natural_keys.get(row.key) == natural_key
   }
-
-  prove rules.has_distinct_keys(so_far.rewritten + own.rewritten)
-  prove rules.has_distinct_keys(so_far.new_rows + own.new_rows)
 }
 
 proof fn moves_add_up(
@@ -424,16 +413,8 @@ proof fn moves_add_up(
     }
   }
 
-  prove every move in own {
-    first.fact_owners.get(move.fact) == natural_key
-      and rules.is_made(move, first.facts_of(natural_key), after.facts_of(natural_key))
-  }
-
-  prove (so_far + own).all_distinct(move => move.fact)
   prove every name: Text {
     rules.lists_moves(so_far + own, first.facts_of(name), after.facts_of(name))
-  } by {
-    cases name == natural_key
   }
 }
 
@@ -446,10 +427,6 @@ proof fn sorting_keeps_it_net(
   require is_net(unsorted, before, after) and is_permutation(sorted.new_rows, unsorted.new_rows)
   require identical(sorted, Outcome { ..unsorted, new_rows: sorted.new_rows })
   claim is_net(sorted, before, after)
-
-  prove rules.has_distinct_keys(sorted.new_rows)
-  prove every row in sorted.new_rows { rules.lists(unsorted.new_rows, row) }
-  prove every row in unsorted.new_rows { rules.lists(sorted.new_rows, row) }
 }
 
 proof fn drafts_apply_the_records(
@@ -479,7 +456,6 @@ proof fn drafts_apply_the_records(
     )
   } by {
     if drafts.get(name) is some(finished) {
-      prove identical(finished.original, before.versions_of(name))
       drafted_member_is_right(name, records, entries, finished, after.versions_of(name), may_split)
     } else {
       other_member_is_right(name, records, entries, before.versions_of(name), may_split)
@@ -665,7 +641,6 @@ proof fn new_keys_are_in_a_row(
   keys_are_owned(before)
   prove every row in outcome.rewritten { row.key < before.next_key }
   prove every row in outcome.new_rows { drafts.has(row.natural_key) }
-  prove every row in outcome.new_rows { drafts[row.natural_key].has_key(row.key) }
   prove every row in outcome.new_rows { before.next_key <= row.key < after.next_key }
   prove every name: Text {
     every row in after.versions_of(name) {

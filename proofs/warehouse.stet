@@ -296,10 +296,6 @@ proof fn net_rows_can_be_written(
   } by {
     prove has_just(table, row.natural_key, before.versions_of(row.natural_key))
   }
-
-  prove every row in outcome.new_rows { not table.has(row.key) } by {
-    prove rules.has_key(outcome.new_rows, row.key)
-  }
 }
 
 proof fn net_rows_match(
@@ -317,10 +313,6 @@ proof fn net_rows_match(
 
   listed = outcome.rewritten + outcome.new_rows
   net_rows_can_be_written(table, before, after, outcome)
-  prove every row in listed { rules.lists(after.versions_of(row.natural_key), row) }
-  prove every row in listed {
-    if table.get(row.key) is some(was) { was.natural_key == row.natural_key }
-  }
 
   prove every name: Text { has_just(written, name, after.versions_of(name)) } by {
     member_rows_match(
@@ -352,8 +344,6 @@ proof fn member_rows_match(
   }
 
   claim has_just(written, natural_key, after)
-
-  prove every row in after { identical(written.get(row.key), some(row)) }
 }
 
 proof fn net_moves_can_be_made(
@@ -364,16 +354,6 @@ proof fn net_moves_can_be_made(
 ) {
   require has_facts_of(table, before) and splitter.has_net_moves(moves, before, after)
   claim can_move(table, moves)
-
-  prove every move in moves {
-    every name: Text {
-      if rules.is_made(move, before.facts_of(name), after.facts_of(name)) {
-        table.get(move.fact) is some(fact) and fact.key == move.from
-      }
-    }
-  } by {
-    prove has_all(table, before.facts_of(name))
-  }
 }
 
 proof fn net_moves_match(
@@ -405,8 +385,6 @@ proof fn net_moves_match(
     every id: FactId {
       rules.has_id(before.facts_of(name), id) == rules.has_id(after.facts_of(name), id)
     }
-  } by {
-    prove rules.lists_moves(moves, before.facts_of(name), after.facts_of(name))
   }
 
   prove every id, _ in moved { after.has_fact(id) } by { prove before.has_fact(id) }
