@@ -28,7 +28,8 @@ Rules 1 to 8 hold for an extract as they do for a change.
   attributes it changed.
 - The package moves the facts that it was given. A loader needn't say that it has added them all.
 - A change for an unknown natural key is refused, and so is one dated before the first version. Only
-  `add_member` and an extract start a history, so a misspelled key in a change can't create a customer.
+  `add_member` and an extract start a history, so a misspelled key in a change can't create a
+  customer.
 - A change that names no attribute is refused. One may name an attribute that no row has yet.
 - Of two changes to one attribute on one date, the one that's applied last wins.
 - A change dated in a closed version needs permission even if it would alter nothing, as when it's
@@ -36,21 +37,14 @@ Rules 1 to 8 hold for an extract as they do for a change.
 - Dates are never compared with today's, so a change or a fact may be in the future. Changes dated
   before a future one then need permission, and no call removes a version whose date was mistyped.
 - Natural keys, attribute names and values are compared exactly, including case and spaces.
-- A change's outcome always lists the version that covered the change's date as rewritten. It lists a later
-  one only if that differs, which may be just in `changed`.
+- A change's outcome always lists the version that covered the change's date as rewritten. It lists
+  a later one only if that differs, which may be just in `changed`.
 - The last surrogate key is one below the largest Int. After that, a call that needs one is refused.
-
-## Other rules for an extract
-- Records with the same natural key and date count as one, at the place of the last, and each
-  attribute's last value wins. They're merged before they're judged, so they make one fault at most,
-  and one that names no attribute is at fault only if its repeats name none either.
-- Records are taken by date and then by place, and new keys are given in that order with none skipped.
-- Just the attributes that differ from the version that by then covers the date are applied, as a
-  change would be. NULL equals a missing attribute. A record that matches needs no permission or key.
-- The earliest record of an unknown natural key starts that member, even if all its values are NULL.
+- An extract's repeats are merged before they're judged. So they make one fault at most, and a record
+  that names no attribute is at fault only if its repeats name none either.
+- Each record is judged against the dimension as it was before the call, and gets the first reason
+  that a change would get. Lack of keys is reported only if no record is at fault.
+- The earliest record of an unknown natural key starts that member even if all its values are NULL.
   As with `add_member`, its first version has nothing in `changed`.
-- Each record is judged against the dimension as it was before the call. It's at fault if it names no
-  attribute, is dated before its member's first version, or differs from a closed version without
-  permission, and gets the first of those reasons. Lack of keys is reported only if none is at fault.
-- The outcome is net. An old version is listed only if it ends up different, which may be just in
+- An extract's outcome lists an old version only if it ends up different, which may be just in
   `changed`. In each list, a member's rows or facts are in date order. New rows are in key order.
