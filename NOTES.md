@@ -1,7 +1,12 @@
 # Notes
 
 ## Open questions about the spec
-None.
+- **May a member start earlier if its first version is closed?** The ticket for `start_earlier` moves
+  any first version's first day back. SPEC.md and rule 4 say that no closed version changes without
+  permission, and the ticket doesn't mention either. So the rule is kept, and that call is refused
+  with `first_version_closed`. An early sale of a member with two or more versions still needs its row
+  edited by hand. To allow it, either exempt this call from rule 4, or add a third opt-out, which the
+  bans that warehouses have already copied wouldn't name.
 
 ## Rules that must always hold
 1. A customer's versions never overlap, and leave no gaps from the first date to the open end.
@@ -15,8 +20,10 @@ None.
 9. After an accepted extract, each value that counts is true on its record's date. So taking it again
    straight away, in either form, is accepted and changes nothing.
 10. An extract is taken whole or not at all. A refused one doesn't even change the next key.
+11. Once `start_earlier` is accepted, the member has a key for that date, and a sale of that date can
+    be added. Every day that already had a version keeps its key and its values.
 
-Rules 1 to 8 hold for an extract as they do for a change.
+Rules 1 to 8 hold for an extract and for `start_earlier` as they do for a change.
 
 ## Other rules
 - Each attribute of a change is carried forward until a later version changes that attribute.
@@ -39,6 +46,11 @@ Rules 1 to 8 hold for an extract as they do for a change.
 - Natural keys, attribute names and values are compared exactly, including case and spaces.
 - A change's outcome always lists the version that covered the change's date as rewritten. It lists
   a later one only if that differs, which may be just in `changed`.
+- `start_earlier` moves the first version's first day back, and nothing else. It uses no key, and
+  refuses an unknown natural key. If any version covers the date, even a closed one, its outcome is
+  empty.
+- After that, the version counts as having always begun on the new day. So do its values, even those
+  in `changed`, and a change in the added days is carried past the old first day.
 - The last surrogate key is one below the largest Int. After that, a call that needs one is refused.
 - An extract's repeats are merged before they're judged. So they make one fault at most, and a record
   that names no attribute is at fault only if its repeats name none either.
