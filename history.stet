@@ -163,6 +163,13 @@ pub fn History.add_fact(edit self, fact: Fact) fails BadFact {
   prove every id in (old @events).ids() { @key_of(id) == (old self).key_of(id) }
 }
 
+// Moves the first version's first day back to `date`.
+pub fn History.start_earlier(edit self, date: Date) {
+  require date < @row_at(0).valid_from
+
+  @versions.at(@order[0]).valid_from = date
+}
+
 // Applies a change to the version at `position` and those after it. If that version has to be cut,
 // its later part gets `new_key`.
 pub fn History.apply(edit self, position: Size, change: Change, new_key: SurrogateKey) -> Outcome {

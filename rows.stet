@@ -177,7 +177,7 @@ pub fn Record.first_version(self, key: SurrogateKey) -> Row {
 
 pub data Reassignment { fact: FactId, from: SurrogateKey, to: SurrogateKey }
 
-// What a loader has to write for one change or one extract, in one transaction.
+// What a loader has to write for one change, extract or earlier start, in one transaction.
 pub data Outcome {
   // Versions that keep their keys, with all their columns as they now are. Each natural key's are
   // in date order.
@@ -186,7 +186,7 @@ pub data Outcome {
   reassigned: List<Reassignment> = [],
 }
 
-// Why a change wasn't applied, or a member wasn't added.
+// Why a change wasn't applied, or a member wasn't added or started earlier.
 pub type Refusal =
   | inside_closed_version(SurrogateKey)
   | before_first_version(first_day: Date)
@@ -194,6 +194,7 @@ pub type Refusal =
   | natural_key_exists
   | no_values
   | out_of_keys
+  | first_version_closed(SurrogateKey)
 
 pub Refusal is Shown {
   fn text(self) -> Text {
@@ -204,6 +205,7 @@ pub Refusal is Shown {
       :natural_key_exists => "the natural key already has versions"
       :no_values => "the change names no attribute"
       :out_of_keys => "there are no surrogate keys left"
+      :first_version_closed(key) => "the first version, {key}, is closed, so it can't start earlier"
     }
   }
 }

@@ -162,6 +162,18 @@ pub fn Dimension.add_member(
   first
 }
 
+// Moves a member's first day back to `date`, so that a fact on that date has a key. It does nothing
+// if a version already covers the date, and otherwise refuses a first version that's closed.
+pub fn Dimension.start_earlier(edit self, natural_key: Str, date: Date) -> Outcome fails Refusal {
+  edit history = @histories.get(natural_key) else fail :unknown_natural_key
+  first = history.row_at(0)
+  if first.valid_from <= date { return Outcome {} }
+  if first.is_closed() { fail :first_version_closed(first.key) }
+
+  history.start_earlier(date)
+  Outcome { rewritten: [history.row_at(0)] }
+}
+
 // Adds one of the warehouse's facts, so that later changes can reassign it. For a new fact, get its
 // key from `key_on`.
 pub fn Dimension.add_fact(edit self, fact: Fact) fails BadFact {
@@ -521,7 +533,7 @@ pub spec fn Dimension.has_grounds(self, reason: Refusal, change: Change, may_spl
     :before_first_version(first_day) =>
       versions.size > 0 and change.date < first_day == versions[0].valid_from
     :unknown_natural_key => versions.is_empty()
-    :natural_key_exists => false
+    :natural_key_exists | :first_version_closed(_) => false
     :no_values => change.values.is_empty()
     :out_of_keys => not @has_key_left()
   }
@@ -589,7 +601,7 @@ pub spec fn Dimension.is_at_fault(
           and rules.is_true_on(row, record.date)
           and not rules.has_last_values(row, records, record)
       }
-      :unknown_natural_key | :natural_key_exists | :out_of_keys => false
+      :unknown_natural_key | :natural_key_exists | :out_of_keys | :first_version_closed(_) => false
     }
   }
 }
