@@ -15,6 +15,7 @@ type KeysLeft = Int where 0 <= it <= 6
 data Line { member: Member, month: Month, region: Value, tier: Value }
 
 data Night {
+  early_starts: List<(Member, Month)>,
   sales: List<(Member, Month)>,
   lines: List<Line>,
   may_split: Bool,
@@ -201,6 +202,12 @@ fn expect_night(edit dimension: Dimension, night: Night) {
 test "an extract does what its differences would do one by one" (nights: List<Night>) {
   var dimension = ann(), sold = 0
   for night in nights {
+    for (member, month) in night.early_starts {
+      // A member with just one version is the only kind that can start earlier.
+      if dimension.versions_of(member.name).size != 1 { continue }
+      _ = dimension.start_earlier(member.name, day("{month.zero_pad(2)}-01"))
+    }
+
     for (member, month) in night.sales {
       date = day("{month.zero_pad(2)}-01")
       found = dimension.key_on(member.name, date) else continue

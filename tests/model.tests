@@ -16,6 +16,7 @@ type Step =
   | sale(Member, Month)
   | stray_sale(StrayId, Month, row_number: u8)
   | add_bob(Month)
+  | start_earlier(Member, Month)
   | reload
 
 fn first_of(month: Month) -> Date { day("{month.zero_pad(2)}-01") }
@@ -67,6 +68,14 @@ fn Model.accepts(self, proposed: Change, may_split: Bool) -> Bool {
   days = @first_days(proposed.natural_key)
   earliest = (if may_split { days.first() } else { days.last() }) else return false
   proposed.date >= earliest and proposed.values.size > 0
+}
+
+// It's as if the member had always begun on `date`, so its first day's changes are dated then.
+fn Model.start_earlier(edit self, natural_key: Str, date: Date) {
+  first_day = @first_days(natural_key)[0]
+  for edit entry in @log {
+    if entry.natural_key == natural_key and entry.date == first_day { entry.date = date }
+  }
 }
 
 type Warehouse { rows: Map<SurrogateKey, Row>, facts: Map<FactId, Fact> = Map() }
@@ -160,6 +169,20 @@ test "late changes give the history that timely ones would have" (steps: List<St
         first = dimension.add_member("bob", first_of(month), Map())
         warehouse.write(Outcome { new_rows: [first] }, may_split: false)
         model.log.push(Change { natural_key: "bob", date: first_of(month), values: Map() })
+      }
+      :start_earlier(member, month) => {
+        date = first_of(month)
+        days = model.first_days(member.name)
+        if days.is_empty() {
+          expect dimension.start_earlier(member.name, date) fails :unknown_natural_key
+        } else if days[0] <= date {
+          expect dimension.start_earlier(member.name, date) == Outcome {}
+        } else if days.size > 1 {
+          expect dimension.start_earlier(member.name, date) fails :first_version_closed(_)
+        } else {
+          warehouse.write(dimension.start_earlier(member.name, date), may_split: false)
+          model.start_earlier(member.name, date)
+        }
       }
       :reload => {
         dimension = Dimension.load(warehouse.rows.values(), dimension.next_key)
