@@ -165,7 +165,9 @@ pub fn History.add_fact(edit self, fact: Fact) fails BadFact {
 
 // Moves the first version's first day back to `date`.
 pub fn History.start_earlier(edit self, date: Date) {
-  require date < @row_at(0).valid_from
+  proved require date < @rows()[0].valid_from
+  claim rules.starts_on(date, (old self).rows(), @rows())
+  claim @facts() == (old self).facts() and @fact_ids() == (old self).fact_ids()
 
   @versions.at(@order[0]).valid_from = date
 }

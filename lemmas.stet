@@ -4,7 +4,7 @@
 import time { Date }
 import ./rows { Change, Fact, Outcome, Row, SurrogateKey }
 import ./rules {
-  all_belong_to, all_fit, fills_in_changed, fits_among, has_distinct_keys, has_key,
+  all_belong_to, all_fit, covers, fills_in_changed, fits_among, has_distinct_keys, has_key,
   has_two_versions_on, is_carried, is_in_date_order, is_marked, is_named, is_true_on, is_unbroken,
   keeps_closed_versions, keeps_days_before, keeps_versions, lists, lists_net_rows, lists_rows_once,
   reports_rows, rows_of, takes_effect,
@@ -19,6 +19,14 @@ pub proof fn unbroken_rows_never_overlap(rows: [Row]) {
   }
 
   claim every date: Date { not has_two_versions_on(rows, date) }
+}
+
+pub proof fn every_day_is_covered_from_the_first(rows: [Row], date: Date) {
+  require is_unbroken(rows)
+  claim covers(rows, date) == (rows[0].valid_from <= date)
+
+  unbroken_rows_never_overlap(rows)
+  if rows.size > 1 { every_day_is_covered_from_the_first(rows[1..], date) }
 }
 
 // A change in the open version comes after every closed one, so it leaves those alone.

@@ -8,7 +8,9 @@ part proofs/changes
 import time { Date }
 import ./lemmas
 import ./rules
-import ./splitter { BadExtract, Change, Dimension, Outcome, Record, Refusal, Row }
+import ./splitter {
+  BadExtract, BadFact, Change, Dimension, Fact, FactId, Outcome, Record, Refusal, Row,
+}
 import ./warehouse
 
 // A join on the surrogate key never finds two rows, of one customer or of two.
@@ -139,4 +141,42 @@ pub proof fn an_extract_undoes_nothing(
   claim rules.has_value_on(after.versions_of(natural_key), day, name, value)
 
   value_is_spared(records, natural_key, earlier, after.versions_of(natural_key), name, day, value)
+}
+
+// Once a member has been started on a sale's date, it has a key for that date, and the sale is
+// accepted unless its id is taken.
+pub fn an_early_sale_can_be_added(
+  edit dimension: Dimension,
+  natural_key: Text,
+  id: FactId,
+  date: Date,
+) fails Refusal | BadFact {
+  claim succeeds
+    == ((old dimension).accepts_start(natural_key, date) and not (old dimension).has_fact(id))
+
+  _ = dimension.start_earlier(natural_key, date)
+  key = dimension.key_on(natural_key, date) else panic("a version covers the date")
+  dimension.add_fact(Fact { id, date, key })
+}
+
+// No report changes for a day that any member already covered. Just one version is true on it, and
+// that has the key and the values that it had.
+pub proof fn an_earlier_start_keeps_every_day(
+  natural_key: Text,
+  date: Date,
+  before: Dimension,
+  after: Dimension,
+  outcome: Outcome,
+  member: Text,
+  day: Date,
+) {
+  require splitter.is_started(natural_key, date, before, after, outcome)
+  claim every was in before.versions_of(member) {
+    if rules.is_true_on(was, day) {
+      rules.covers(after.versions_of(member), day) and every row in after.versions_of(member) {
+        not rules.is_true_on(row, day)
+          or (row.key == was.key and identical(row.attributes, was.attributes))
+      }
+    }
+  }
 }

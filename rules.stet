@@ -85,6 +85,17 @@ pub spec fn keeps_versions(before: [Row], after: [Row]) -> Bool {
   }
 }
 
+// The first version begins on `date`, and nothing else is different.
+pub spec fn starts_on(date: Date, before: [Row], after: [Row]) -> Bool {
+  after.size == before.size and every i, was in before {
+    identical(after[i], if i == 0 { Row { ..was, valid_from: date } } else { was })
+  }
+}
+
+pub spec fn covers(rows: [Row], date: Date) -> Bool {
+  any row in rows { is_true_on(row, date) }
+}
+
 pub spec fn all_belong_to(natural_key: Str, rows: [Row]) -> Bool {
   every row in rows { row.natural_key == natural_key }
 }

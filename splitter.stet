@@ -165,8 +165,27 @@ pub fn Dimension.add_member(
 // Moves a member's first day back to `date`, so that a fact on that date has a key. It does nothing
 // if a version already covers the date, and otherwise refuses a first version that's closed.
 pub fn Dimension.start_earlier(edit self, natural_key: Str, date: Date) -> Outcome fails Refusal {
+  spec versions = (old self).versions_of(natural_key)
+
+  claim succeeds == (old self).accepts_start(natural_key, date)
+  claim if succeeds {
+    is_started(natural_key, date, old self, self, result)
+  } else {
+    identical(self, old self)
+  }
+
+  claim if fails reason {
+    if versions.is_empty() {
+      reason is :unknown_natural_key
+    } else {
+      reason == :first_version_closed(versions[0].key) and versions[0].valid_to is not none
+    }
+  }
+
   edit history = @histories.get(natural_key) else fail :unknown_natural_key
   first = history.row_at(0)
+  prove identical(versions[0], first)
+  proof lemmas.every_day_is_covered_from_the_first(versions, date)
   if first.valid_from <= date { return Outcome {} }
   if first.is_closed() { fail :first_version_closed(first.key) }
 
@@ -550,6 +569,34 @@ pub spec fn Dimension.has_fact(self, id: FactId) -> Bool {
 }
 
 pub spec fn Dimension.has_key_left(self) -> Bool { Int(@next_key) < Int.max_value() }
+
+// A member can start on a date that it already covers, or on any if its first version is open.
+pub spec fn Dimension.accepts_start(self, natural_key: Str, date: Date) -> Bool {
+  versions = @versions_of(natural_key)
+  rules.covers(versions, date) or (versions.size > 0 and versions[0].valid_to is none)
+}
+
+// What an accepted `start_earlier` does.
+pub spec fn is_started(
+  natural_key: Str,
+  date: Date,
+  before: Dimension,
+  after: Dimension,
+  outcome: Outcome,
+) -> Bool {
+  earlier = before.versions_of(natural_key)
+  now = after.versions_of(natural_key)
+  if rules.covers(earlier, date) {
+    rules.is_empty(outcome) and identical(after, before)
+  } else {
+    earlier.size > 0
+      and rules.starts_on(date, earlier, now)
+      and identical(outcome, Outcome { rewritten: [now[0]] })
+      and after.facts_of(natural_key) == before.facts_of(natural_key)
+      and after.next_key == before.next_key
+      and keeps_others(natural_key, before, after)
+  }
+}
 
 // What an accepted change does.
 pub spec fn is_applied(
