@@ -124,6 +124,20 @@ pub fn Warehouse.add_member(
   proof same_facts_match(@facts, old dimension, dimension)
 }
 
+pub fn Warehouse.start_earlier(edit self, edit dimension: Dimension, natural_key: Text, date: Date)
+    fails Refusal | Conflict {
+  proved require @mirrors(dimension)
+  claim succeeds == (old dimension).accepts_start(natural_key, date)
+  claim @mirrors(dimension) and not fails Conflict
+
+  outcome = dimension.start_earlier(natural_key, date)
+  proof started_row_can_be_written(@rows, natural_key, date, old dimension, dimension, outcome)
+  write_rows(edit @rows, outcome)
+  move_facts(edit @facts, outcome.reassigned)
+  proof started_rows_match(old @rows, @rows, natural_key, date, old dimension, dimension, outcome)
+  proof net_moves_match(old @facts, @facts, old dimension, dimension, outcome.reassigned)
+}
+
 pub fn Warehouse.add_fact(edit self, edit dimension: Dimension, fact: Fact)
     fails BadFact | Conflict {
   proved require @mirrors(dimension)

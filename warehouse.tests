@@ -25,3 +25,18 @@ test "the proved loader follows a dimension through an extract" {
   expect rows == dimension.versions_of("ann") + dimension.versions_of("bob")
   expect warehouse.facts.values() == [fact(1, "03-20", 10)]
 }
+
+test "the proved loader follows a dimension through an earlier start" {
+  var warehouse = Warehouse { rows: Map.of(ann_rows(), row => (row.key, row)), facts: Map() }
+  var dimension = warehouse.load(key(10))
+  warehouse.add_member(edit dimension, "bob", day("08-01"), Map())
+  for natural_key in ["ann", "bob"] {
+    warehouse.start_earlier(edit dimension, natural_key, day("07-20"))
+  }
+
+  warehouse.add_fact(edit dimension, fact(1, "07-20", 10))
+
+  expect warehouse.rows.values() == ann_rows() + dimension.versions_of("bob")
+  expect warehouse.rows[key(10)].valid_from == day("07-20")
+  expect warehouse.facts.values() == [fact(1, "07-20", 10)]
+}

@@ -239,6 +239,73 @@ proof fn new_member_matches(
   }
 }
 
+proof fn started_row_can_be_written(
+  table: RowTable,
+  natural_key: Text,
+  date: Date,
+  before: Dimension,
+  after: Dimension,
+  outcome: Outcome,
+) {
+  require has_rows_of(table, before)
+  require splitter.is_started(natural_key, date, before, after, outcome)
+  claim can_write(table, outcome) and splitter.has_net_moves(outcome.reassigned, before, after)
+  claim every row in outcome.rewritten {
+    row.natural_key == natural_key
+      and table.get(row.key) is some(was)
+      and was.natural_key == natural_key
+  }
+
+  prove has_just(table, natural_key, before.versions_of(natural_key))
+  prove every name: Text { after.facts_of(name) == before.facts_of(name) }
+}
+
+proof fn started_rows_match(
+  table: RowTable,
+  written: RowTable,
+  natural_key: Text,
+  date: Date,
+  before: Dimension,
+  after: Dimension,
+  outcome: Outcome,
+) {
+  require has_rows_of(table, before)
+  require splitter.is_started(natural_key, date, before, after, outcome)
+  require is_written(table, written, outcome.rewritten + outcome.new_rows)
+  claim has_rows_of(written, after)
+
+  listed = outcome.rewritten + outcome.new_rows
+  started_row_can_be_written(table, natural_key, date, before, after, outcome)
+  prove every name: Text { has_just(written, name, after.versions_of(name)) } by {
+    if name == natural_key and not rules.covers(before.versions_of(name), date) {
+      first_row_matches(
+        table,
+        written,
+        name,
+        date,
+        before.versions_of(name),
+        after.versions_of(name),
+      )
+    } else {
+      other_rows_match(table, written, name, before.versions_of(name), listed)
+    }
+  }
+}
+
+proof fn first_row_matches(
+  table: RowTable,
+  written: RowTable,
+  natural_key: Text,
+  date: Date,
+  before: [Row],
+  after: [Row],
+) {
+  require has_just(table, natural_key, before) and rules.has_distinct_keys(before)
+  require before.size > 0 and rules.starts_on(date, before, after)
+  require is_written(table, written, [after[0]])
+  claim has_just(written, natural_key, after)
+}
+
 proof fn same_facts_match(table: FactTable, before: Dimension, after: Dimension) {
   require has_facts_of(table, before)
   require every name: Text { after.facts_of(name) == before.facts_of(name) }
