@@ -25,7 +25,6 @@ pub proof fn every_day_is_covered_from_the_first(rows: [Row], date: Date) {
   require is_unbroken(rows)
   claim covers(rows, date) == (rows[0].valid_from <= date)
 
-  unbroken_rows_never_overlap(rows)
   if rows.size > 1 { every_day_is_covered_from_the_first(rows[1..], date) }
 }
 
