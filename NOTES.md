@@ -23,7 +23,8 @@
 11. Once `start_earlier` is accepted, the member has a key for that date, and a sale of that date can
     be added. Every day that already had a version keeps its key and its values.
 
-Rules 1 to 8 hold for an extract and for `start_earlier` as they do for a change.
+Rules 1 to 8 hold for an extract and for `start_earlier` as they do for a change. For rule 6, a first
+version's values count as dated on its first day, wherever `start_earlier` has moved that.
 
 ## Other rules
 - Each attribute of a change is carried forward until a later version changes that attribute.
@@ -46,11 +47,7 @@ Rules 1 to 8 hold for an extract and for `start_earlier` as they do for a change
 - Natural keys, attribute names and values are compared exactly, including case and spaces.
 - A change's outcome always lists the version that covered the change's date as rewritten. It lists
   a later one only if that differs, which may be just in `changed`.
-- `start_earlier` moves the first version's first day back, and nothing else. It uses no key, and
-  refuses an unknown natural key. If any version covers the date, even a closed one, its outcome is
-  empty.
-- After that, the version counts as having always begun on the new day. So do its values, even those
-  in `changed`, and a change in the added days is carried past the old first day.
+- `start_earlier` accepts a date that a closed version covers, since that changes nothing.
 - The last surrogate key is one below the largest Int. After that, a call that needs one is refused.
 - An extract's repeats are merged before they're judged. So they make one fault at most, and a record
   that names no attribute is at fault only if its repeats name none either.
