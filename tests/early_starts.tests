@@ -1,4 +1,4 @@
-import splitter { Change, Dimension, Fault, Outcome, Row }
+import splitter { Change, Dimension, Fact, FactId, Fault, Outcome, Row }
 import time { Date }
 import ./helpers { change, changing, day, fact, key, moved, record, version }
 
@@ -20,6 +20,7 @@ fn move_bob(date: Str, region: Str) -> Change {
 // Ann's first version is closed, and Bob's is open.
 fn customers(next_key: Int = 4) -> Dimension {
   var dimension = Dimension.load(ann_rows() + [bob_from("08-01")], key(next_key))
+  dimension.add_fact(fact(501, "03-20", 1))
   dimension.add_fact(fact(601, "08-20", 3))
   dimension
 }
@@ -29,7 +30,7 @@ fn has_bob_as(dimension: Dimension, bob: Row, next_key: Int = 4) -> Bool {
   dimension.versions_of("bob") == [bob]
     and dimension.facts_of("bob") == [fact(601, "08-20", 3)]
     and dimension.versions_of("ann") == ann_rows()
-    and dimension.facts_of("ann").is_empty()
+    and dimension.facts_of("ann") == [fact(501, "03-20", 1)]
     and dimension.versions_of("cy").is_empty()
     and dimension.next_key == key(next_key)
 }
@@ -75,16 +76,6 @@ test "an unknown natural key can't start earlier" {
   expect is_untouched(dimension)
 }
 
-test "a closed first version can't start earlier" {
-  var dimension = customers()
-  new_years_eve = Date { year: 2025, month: 12, day: 31 }
-  expect dimension.start_earlier("ann", new_years_eve) fails :first_version_closed(key(1))
-  expect is_untouched(dimension)
-
-  _ = dimension.apply(move_bob("09-01", "South"))
-  expect dimension.start_earlier("bob", day("07-20")) fails :first_version_closed(key(3))
-}
-
 test "a change in the added days cuts the version, and one before them is refused" {
   var dimension = customers()
   _ = dimension.start_earlier("bob", day("07-20"))
@@ -95,15 +86,6 @@ test "a change in the added days cuts the version, and one before them is refuse
     new_rows: [changing(row("bob", 4, "07-25", none, "South"), ["region"])],
     reassigned: [moved(601, 3, 4)],
   }
-}
-
-test "a change on the old first day moves back with its version" {
-  var dimension = customers()
-  _ = dimension.apply(move_bob("08-01", "West"))
-  bob = changing(row("bob", 3, "07-20", none, "West"), ["region"])
-  expect dimension.start_earlier("bob", day("07-20")) == Outcome { rewritten: [bob] }
-  expect dimension.apply(move_bob("07-25", "South")).new_rows
-    == [changing(row("bob", 4, "07-25", none, "South"), ["region"])]
 }
 
 fn too_early(first_day: Str) -> List<Fault> {
@@ -122,8 +104,108 @@ test "an extract goes by the new first day" {
   expect dimension.apply_extract([earlier]) fails :at_fault(too_early("07-20"))
 }
 
-test "a member can start earlier when no keys are left" {
+fn reloaded(dimension: Dimension) -> Dimension {
+  rows = dimension.versions_of("ann") + dimension.versions_of("bob")
+  var again = Dimension.load(rows, dimension.next_key)
+  for sale in dimension.facts_of("ann") + dimension.facts_of("bob") { again.add_fact(sale) }
+  again
+}
+
+test "a change on the old first day stays there, and stops an older record or correction" {
+  var dimension = customers()
+  _ = dimension.apply(move_bob("08-01", "West"))
+  west = changing(row("bob", 3, "08-01", none, "West"), ["region"])
+  front = row("bob", 4, "07-20", "08-01", "West")
+  expect dimension.start_earlier("bob", day("07-20")) == Outcome { new_rows: [front] }
+  expect dimension.versions_of("bob") == [front, west] and dimension.next_key == key(5)
+  if each(false, true) { dimension = reloaded(dimension) }
+
+  outcome = if each(false, true) {
+    south = record("bob", "07-25", [("region", "South")])
+    faults: List<Fault> = [Fault { place: 0, reason: :inside_closed_version(key(4)) }]
+    expect dimension.apply_extract([south]) fails :at_fault(faults)
+    dimension.apply_extract_splitting_closed([south])
+  } else {
+    expect dimension.apply(move_bob("07-25", "South")) fails :inside_closed_version(key(4))
+    dimension.apply_splitting_closed(move_bob("07-25", "South"))
+  }
+
+  expect outcome == Outcome {
+    rewritten: [row("bob", 4, "07-20", "07-25", "West")],
+    new_rows: [changing(row("bob", 5, "07-25", "08-01", "South"), ["region"])],
+  }
+
+  expect dimension.versions_of("bob") == outcome.rewritten + outcome.new_rows + [west]
+  expect dimension.facts_of("bob") == [fact(601, "08-20", 3)]
+}
+
+fn december(day_of_month: Int) -> Date {
+  Date.of(2025, 12, day_of_month) else panic("December has no such day")
+}
+
+fn ann_between(number: Int, from: Date, to: Date, region: Str) -> Row {
+  Row { ..row("ann", number, "01-01", none, region), valid_from: from, valid_to: to }
+}
+
+test "a closed first version stays as it is, and a new one goes in front" {
+  var dimension = customers()
+  front = ann_between(4, december(20), day("01-01"), "East")
+  expect dimension.start_earlier("ann", december(20)) == Outcome { new_rows: [front] }
+  expect dimension.versions_of("ann") == [front] + ann_rows() and dimension.next_key == key(5)
+  expect dimension.facts_of("ann") == [fact(501, "03-20", 1)]
+  expect dimension.key_on("ann", december(20)) == key(4)
+  dimension.add_fact(Fact { id: FactId(502), date: december(20), key: key(4) })
+
+  for covered in [20, 25] {
+    expect dimension.start_earlier("ann", december(covered)) == Outcome {}
+  }
+
+  expect dimension.start_earlier("ann", december(1))
+    == Outcome { new_rows: [ann_between(5, december(1), december(20), "East")] }
+}
+
+test "a correction in the added days is carried past the values that a member was first given" {
+  var dimension = customers()
+  _ = dimension.start_earlier("ann", december(20))
+  dimension.add_fact(Fact { id: FactId(502), date: december(28), key: key(4) })
+  north = Change { ..change("01-01", "region", "North"), date: december(25) }
+  expect dimension.apply_splitting_closed(north) == Outcome {
+    rewritten: [
+      ann_between(4, december(20), december(25), "East"),
+      row("ann", 1, "01-01", "06-01", "North"),
+    ],
+    new_rows: [changing(ann_between(5, december(25), day("01-01"), "North"), ["region"])],
+    reassigned: [moved(502, 4, 5)],
+  }
+
+  expect dimension.versions_of("ann").last() == ann_rows()[1]
+}
+
+test "a member that an extract brought in with two versions can take an early sale" {
+  var dimension = customers()
+  records = [
+    record("cy", "08-01", [("region", "North")]),
+    record("cy", "08-02", [("region", "South")]),
+  ]
+  expect dimension.apply_extract(records).new_rows.map(added => added.key) == [key(4), key(5)]
+  expect dimension.start_earlier("cy", day("07-20"))
+    == Outcome { new_rows: [row("cy", 6, "07-20", "08-01", "North")] }
+  dimension.add_fact(fact(701, "07-20", 6))
+  expect dimension.facts_of("cy") == [fact(701, "07-20", 6)]
+}
+
+test "when no keys are left, only a start that needs a new version is refused" {
   var dimension = customers(next_key: Int.max_value())
+  expect dimension.start_earlier("ann", december(20)) fails :out_of_keys
+  expect dimension.start_earlier("ann", day("03-01")) == Outcome {}
+  expect has_bob_as(dimension, bob_from("08-01"), next_key: Int.max_value())
   expect dimension.start_earlier("bob", day("07-20")) == Outcome { rewritten: [bob_from("07-20")] }
   expect has_bob_as(dimension, bob_from("07-20"), next_key: Int.max_value())
+}
+
+test "the last key can go to a version in front" {
+  var dimension = customers(next_key: Int.max_value() - 1)
+  expect dimension.start_earlier("ann", december(20))
+    == Outcome { new_rows: [ann_between(Int.max_value() - 1, december(20), day("01-01"), "East")] }
+  expect dimension.start_earlier("ann", december(19)) fails :out_of_keys
 }
