@@ -48,16 +48,29 @@ pub proof fn changes_are_remembered(
   rows_remember(change, before.versions_of(own), after.versions_of(own), date, name)
 }
 
-// A change is followed by any number of corrections that are dated before it. An attribute that it
-// named still has its value on its date, and is as it left it on every day after that.
-pub fn corrections_never_undo_a_change(
+// A call that may come after a change. Each has permission, so it can do all that a plain one can.
+pub type Call = correct(Change) | take_extract(List<Record>) | start_earlier(Text, Date)
+
+// An earlier start may have any date.
+pub spec fn Call.is_older_than(self, date: Date) -> Bool {
+  match self {
+    :correct(correction) => correction.date < date
+    :take_extract(records) => every record in records { record.date < date }
+    :start_earlier(_, _) => true
+  }
+}
+
+// A change is followed by any number of earlier starts, and of corrections and records that are
+// dated before it. An attribute that it named still has its value on its date, and is as it left it
+// on every day after that.
+pub fn nothing_older_undoes_a_change(
   edit dimension: Dimension,
   change: Change,
   name: Text,
-  corrections: [Change],
+  calls: [Call],
 ) -> ProofOnly<Bool> fails Refusal {
   proved require change.values.has(name)
-  proved require every correction in corrections { correction.date < change.date }
+  proved require every call in calls { call.is_older_than(change.date) }
   claim succeeds == (old dimension).accepts(change, may_split: true)
   claim if succeeds { result }
 
@@ -65,13 +78,28 @@ pub fn corrections_never_undo_a_change(
   _ = dimension.apply_splitting_closed(change)
   spec changed = dimension.versions_of(own)
   proof change_is_shown(change, (old dimension).versions_of(own), changed, name)
-  for correction in corrections {
+  for call in calls {
     invariant rules.changes_on(dimension.versions_of(own), change.date, name)
     invariant rules.keeps_values_from(change.date, name, changed, dimension.versions_of(own))
 
     spec before = dimension
-    outcome = dimension.apply_splitting_closed(correction) catch _ { continue }
-    proof later_change_is_spared(correction, before, dimension, outcome, own, change.date, name)
+    match call {
+      :correct(correction) => {
+        outcome = dimension.apply_splitting_closed(correction) catch _ { continue }
+        proof later_change_is_spared(correction, before, dimension, outcome, own, change.date, name)
+      }
+      :take_extract(records) => {
+        outcome = dimension.apply_extract_splitting_closed(records) catch _ { continue }
+        proof extract_spares_a_change(records, before, dimension, outcome, own, change.date, name)
+      }
+      :start_earlier(member, date) => {
+        outcome = dimension.start_earlier(member, date) catch _ { continue }
+        proof start_spares_a_change(
+          member, date, before, dimension, outcome, own, change.date, name,
+        )
+      }
+    }
+
     proof kept_values_add_up(
       change.date,
       name,
@@ -153,6 +181,11 @@ pub fn an_early_sale_can_be_added(
 ) fails Refusal | BadFact {
   claim succeeds
     == ((old dimension).accepts_start(natural_key, date) and not (old dimension).has_fact(id))
+
+  // While a key is left, no sale of a known member is too early.
+  claim if (old dimension).versions_of(natural_key).size > 0 and (old dimension).has_key_left() {
+    succeeds or (old dimension).has_fact(id)
+  }
 
   _ = dimension.start_earlier(natural_key, date)
   key = dimension.key_on(natural_key, date) else panic("a version covers the date")

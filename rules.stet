@@ -201,11 +201,11 @@ pub spec fn changes_on(rows: [Row], date: Date, name: Text) -> Bool {
   any i in 0..rows.size { rows[i].valid_from == date and changes_at(rows, i, name) }
 }
 
+// The values that a member was first given aren't changes.
 pub spec fn changes_at(rows: [Row], i: Int, name: Text) -> Bool {
   0 <= i < rows.size
-    and (i == 0
-      or rows[i].changed.has(name)
-      or rows[i].attributes.get(name) != rows[i - 1].attributes.get(name))
+    and (rows[i].changed.has(name)
+      or (i > 0 and rows[i].attributes.get(name) != rows[i - 1].attributes.get(name)))
 }
 
 // On `date` the attribute has this value, where none is NULL.

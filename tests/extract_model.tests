@@ -203,8 +203,7 @@ test "an extract does what its differences would do one by one" (nights: List<Ni
   var dimension = ann(), sold = 0
   for night in nights {
     for (member, month) in night.early_starts {
-      // A member with just one version is the only kind that can start earlier.
-      if dimension.versions_of(member.name).size != 1 { continue }
+      if dimension.versions_of(member.name).is_empty() { continue }
       _ = dimension.start_earlier(member.name, day("{month.zero_pad(2)}-01"))
     }
 

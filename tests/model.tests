@@ -35,8 +35,12 @@ fn values_of(region: Value, tier: Value) -> Map<Text, Text?> {
   values
 }
 
-// The accepted changes, in the order they arrived.
-type Model { log: List<Change> }
+type Model {
+  // The accepted changes, in the order they arrived. A start is logged as one with no values.
+  log: List<Change>,
+  // What's true of each member until a change says otherwise.
+  first_values: Map<Text, Map<Text, Text>>,
+}
 
 // A version begins on each date that has a change.
 fn Model.first_days(self, natural_key: Str) -> List<Date> {
@@ -53,7 +57,7 @@ fn Model.first_day_on(self, natural_key: Str, date: Date) -> Date? {
 
 // Replays the changes as if each had arrived on time.
 fn Model.attributes_on(self, natural_key: Str, date: Date) -> Map<Text, Text> {
-  var attributes = Map<Text, Text>()
+  var attributes = copy @first_values[natural_key]
   for entry in @log.sorted_by(each_entry => each_entry.date) {
     if entry.natural_key != natural_key or entry.date > date { continue }
     for name, value in entry.values {
@@ -70,12 +74,15 @@ fn Model.accepts(self, proposed: Change, may_split: Bool) -> Bool {
   proposed.date >= earliest and proposed.values.size > 0
 }
 
-// It's as if the member had always begun on `date`, so its first day's changes are dated then.
+// No change is ever given another date. A member that has only its start gets that moved, and any
+// other gets one more.
 fn Model.start_earlier(edit self, natural_key: Str, date: Date) {
-  first_day = @first_days(natural_key)[0]
-  for edit entry in @log {
-    if entry.natural_key == natural_key and entry.date == first_day { entry.date = date }
+  @first_values[natural_key] = @attributes_on(natural_key, @first_days(natural_key)[0])
+  if @log.count(entry => entry.natural_key == natural_key) == 1 {
+    @log.retain(entry => entry.natural_key != natural_key)
   }
+
+  @log.push(Change { natural_key, date, values: Map() })
 }
 
 type Warehouse { rows: Map<SurrogateKey, Row>, facts: Map<FactId, Fact> = Map() }
@@ -121,11 +128,11 @@ test "late changes give the history that timely ones would have" (steps: List<St
   var warehouse = Warehouse { rows: Map.of(ann_rows(), row => (row.key, row)) }
   var model = Model {
     log: [
-      change("01-01", "region", "East"),
-      change("01-01", "tier", "basic"),
+      Change { natural_key: "ann", date: day("01-01"), values: Map() },
       change("04-01", "tier", "gold"),
       change("07-01", "region", "West"),
     ],
+    first_values: Map.of_pairs([("ann", ann_rows()[0].attributes), ("bob", Map())]),
   }
 
   for number, step in steps {
@@ -177,8 +184,6 @@ test "late changes give the history that timely ones would have" (steps: List<St
           expect dimension.start_earlier(member.name, date) fails :unknown_natural_key
         } else if days[0] <= date {
           expect dimension.start_earlier(member.name, date) == Outcome {}
-        } else if days.size > 1 {
-          expect dimension.start_earlier(member.name, date) fails :first_version_closed(_)
         } else {
           warehouse.write(dimension.start_earlier(member.name, date), may_split: false)
           model.start_earlier(member.name, date)
