@@ -1,12 +1,7 @@
 # Notes
 
 ## Open questions about the spec
-- **May a member start earlier if its first version is closed?** The ticket for `start_earlier` moves
-  any first version's first day back. SPEC.md and rule 4 say that no closed version changes without
-  permission, and the ticket doesn't mention either. So the rule is kept, and that call is refused
-  with `first_version_closed`. An early sale of a member with two or more versions still needs its row
-  edited by hand. To allow it, either exempt this call from rule 4, or add a third opt-out, which the
-  bans that warehouses have already copied wouldn't name.
+None.
 
 ## Rules that must always hold
 1. A customer's versions never overlap, and leave no gaps from the first date to the open end.
@@ -14,17 +9,20 @@
 3. A surrogate key is never reused, even after a split.
 4. Without explicit permission, no closed version is ever changed.
 5. A refused call changes nothing.
-6. A correction never alters what was true before its date, and never undoes a later change.
-7. A loader that applies what's returned ends up with exactly the package's rows and facts.
+6. A correction or a record never alters what was true before its date, and never undoes a later
+   change, even with earlier starts in between.
+7. A loader that writes each outcome and the next key has exactly the package's rows and facts.
 8. A fact's id is unique in the whole `Dimension`.
 9. After an accepted extract, each value that counts is true on its record's date. So taking it again
    straight away, in either form, is accepted and changes nothing.
 10. An extract is taken whole or not at all. A refused one doesn't even change the next key.
 11. Once `start_earlier` is accepted, the member has a key for that date, and a sale of that date can
     be added. Every day that already had a version keeps its key and its values.
+12. Any known member can be started on any date while a key is left, and no closed version changes
+    by it.
 
-Rules 1 to 8 hold for an extract and for `start_earlier` as they do for a change. For rule 6, a first
-version's values count as dated on its first day, wherever `start_earlier` has moved that.
+Rules 1 to 8 hold for an extract and for `start_earlier` as they do for a change. For rule 6, the
+values that a member was first given aren't changes.
 
 ## Other rules
 - Each attribute of a change is carried forward until a later version changes that attribute.
@@ -47,7 +45,6 @@ version's values count as dated on its first day, wherever `start_earlier` has m
 - Natural keys, attribute names and values are compared exactly, including case and spaces.
 - A change's outcome always lists the version that covered the change's date as rewritten. It lists
   a later one only if that differs, which may be just in `changed`.
-- `start_earlier` accepts a date that a closed version covers, since that changes nothing.
 - The last surrogate key is one below the largest Int. After that, a call that needs one is refused.
 - An extract's repeats are merged before they're judged. So they make one fault at most, and a record
   that names no attribute is at fault only if its repeats name none either.

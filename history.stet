@@ -172,6 +172,17 @@ pub fn History.start_earlier(edit self, date: Date) {
   @versions.at(@order[0]).valid_from = date
 }
 
+// Adds a version that ends where the first one begins.
+pub fn History.put_in_front(edit self, front: Row) {
+  proved require front.valid_from < @rows()[0].valid_from
+    and front.valid_to == @rows()[0].valid_from
+  proved require every row in @rows() { row.key != front.key }
+  claim identical(@rows()[0], front) and rules.is_behind_one((old self).rows(), @rows())
+  claim @facts() == (old self).facts() and @fact_ids() == (old self).fact_ids()
+
+  @order.insert(0, @versions.add(front))
+}
+
 // Applies a change to the version at `position` and those after it. If that version has to be cut,
 // its later part gets `new_key`.
 pub fn History.apply(edit self, position: Size, change: Change, new_key: SurrogateKey) -> Outcome {

@@ -9,7 +9,7 @@ import time { Date }
 import ./lemmas
 import ./rules
 import ./splitter {
-  BadExtract, BadFact, Change, Dimension, Fact, FactId, Outcome, Record, Refusal, Row,
+  BadExtract, BadFact, Change, Dimension, Fact, FactId, Outcome, Record, Refusal, Row, SurrogateKey,
 }
 import ./warehouse
 
@@ -187,7 +187,8 @@ pub fn an_early_sale_can_be_added(
     succeeds or (old dimension).has_fact(id)
   }
 
-  _ = dimension.start_earlier(natural_key, date)
+  outcome = dimension.start_earlier(natural_key, date)
+  proof start_covers_its_date(natural_key, date, old dimension, dimension, outcome)
   key = dimension.key_on(natural_key, date) else panic("a version covers the date")
   dimension.add_fact(Fact { id, date, key })
 }
@@ -211,5 +212,19 @@ pub proof fn an_earlier_start_keeps_every_day(
           or (row.key == was.key and identical(row.attributes, was.attributes))
       }
     }
+  }
+
+  earlier = before.versions_of(member)
+  now = after.versions_of(member)
+  if earlier.find_where(row => rules.is_true_on(row, day)) is some(at) {
+    kept = at + now.size - earlier.size
+    prove 0 <= kept < now.size
+      and rules.is_true_on(now[kept], day)
+      and now[kept].key == earlier[at].key
+      and identical(now[kept].attributes, earlier[at].attributes)
+    lemmas.unbroken_rows_never_overlap(earlier)
+    lemmas.unbroken_rows_never_overlap(now)
+    prove every i, was in earlier { i == at or not rules.is_true_on(was, day) }
+    prove every i, row in now { i == kept or not rules.is_true_on(row, day) }
   }
 }

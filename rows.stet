@@ -194,7 +194,6 @@ pub type Refusal =
   | natural_key_exists
   | no_values
   | out_of_keys
-  | first_version_closed(SurrogateKey)
 
 pub Refusal is Shown {
   fn text(self) -> Text {
@@ -205,7 +204,6 @@ pub Refusal is Shown {
       :natural_key_exists => "the natural key already has versions"
       :no_values => "the change names no attribute"
       :out_of_keys => "there are no surrogate keys left"
-      :first_version_closed(key) => "the first version, {key}, is closed, so it can't start earlier"
     }
   }
 }

@@ -72,9 +72,7 @@ pub spec fn has_id(facts: [Fact], id: FactId) -> Bool {
 }
 
 pub spec fn keeps_closed_versions(before: [Row], after: [Row]) -> Bool {
-  every i, row in before {
-    row.valid_to is none or (i < after.size and identical(after[i], row))
-  }
+  every row in before { row.valid_to is none or lists(after, row) }
 }
 
 // No version is dropped, or given another key or first day.
@@ -85,11 +83,32 @@ pub spec fn keeps_versions(before: [Row], after: [Row]) -> Bool {
   }
 }
 
+// Giving this first version an earlier day would neither alter a closed one nor redate a change.
+pub spec fn can_move_back(first: Row) -> Bool {
+  first.valid_to is none and first.changed.is_empty()
+}
+
 // The first version begins on `date`, and nothing else is different.
 pub spec fn starts_on(date: Date, before: [Row], after: [Row]) -> Bool {
   after.size == before.size and every i, was in before {
     identical(after[i], if i == 0 { Row { ..was, valid_from: date } } else { was })
   }
+}
+
+// The versions are as they were, behind a new one from `date` that has the old first one's values
+// and changes nothing.
+pub spec fn has_one_in_front(key: SurrogateKey, date: Date, before: [Row], after: [Row]) -> Bool {
+  before.size > 0
+    and is_behind_one(before, after)
+    and after[0].key == key
+    and after[0].valid_from == date
+    and after[0].valid_to == before[0].valid_from
+    and identical(after[0].attributes, before[0].attributes)
+    and after[0].changed.is_empty()
+}
+
+pub spec fn is_behind_one(before: [Row], after: [Row]) -> Bool {
+  after.size == before.size + 1 and every i, was in before { identical(after[i + 1], was) }
 }
 
 pub spec fn covers(rows: [Row], date: Date) -> Bool {

@@ -162,8 +162,9 @@ pub fn Dimension.add_member(
   first
 }
 
-// Moves a member's first day back to `date`, so that a fact on that date has a key. It does nothing
-// if a version already covers the date, and otherwise refuses a first version that's closed.
+// Makes `date` a member's first day, so that a fact on that date has a key. It does nothing if a
+// version already covers the date. A first version that's open and has nothing in `changed` moves
+// back. Any other stays as it is, and a new version with its values goes in front.
 pub fn Dimension.start_earlier(edit self, natural_key: Str, date: Date) -> Outcome fails Refusal {
   spec versions = (old self).versions_of(natural_key)
 
@@ -178,7 +179,7 @@ pub fn Dimension.start_earlier(edit self, natural_key: Str, date: Date) -> Outco
     if versions.is_empty() {
       reason is :unknown_natural_key
     } else {
-      reason == :first_version_closed(versions[0].key) and versions[0].valid_to is not none
+      reason is :out_of_keys and not @has_key_left()
     }
   }
 
@@ -187,10 +188,31 @@ pub fn Dimension.start_earlier(edit self, natural_key: Str, date: Date) -> Outco
   prove identical(versions[0], first)
   proof lemmas.every_day_is_covered_from_the_first(versions, date)
   if first.valid_from <= date { return Outcome {} }
-  if first.is_closed() { fail :first_version_closed(first.key) }
+  if not first.is_closed() and first.changed.is_empty() {
+    history.start_earlier(date)
+    return Outcome { rewritten: [history.row_at(0)] }
+  }
 
-  history.start_earlier(date)
-  Outcome { rewritten: [history.row_at(0)] }
+  front = Row {
+    ..first,
+    key: @next_key,
+    valid_from: date,
+    valid_to: first.valid_from,
+    changed: Set(),
+  }
+
+  @next_key = rows.key_after(front.key) else fail :out_of_keys
+  @natural_keys[front.key] = natural_key
+  history.put_in_front(front)
+  prove every was in versions { @natural_keys.get(was.key) == natural_key }
+  prove every i in 1..history.rows().size { identical(history.rows()[i], versions[i - 1]) }
+  prove every i in 0..history.rows().size {
+    @natural_keys.get(history.rows()[i].key) == natural_key
+  } by {
+    cases i == 0
+  }
+
+  Outcome { new_rows: [front] }
 }
 
 // Adds one of the warehouse's facts, so that later changes can reassign it. For a new fact, get its
@@ -552,7 +574,7 @@ pub spec fn Dimension.has_grounds(self, reason: Refusal, change: Change, may_spl
     :before_first_version(first_day) =>
       versions.size > 0 and change.date < first_day == versions[0].valid_from
     :unknown_natural_key => versions.is_empty()
-    :natural_key_exists | :first_version_closed(_) => false
+    :natural_key_exists => false
     :no_values => change.values.is_empty()
     :out_of_keys => not @has_key_left()
   }
@@ -570,10 +592,11 @@ pub spec fn Dimension.has_fact(self, id: FactId) -> Bool {
 
 pub spec fn Dimension.has_key_left(self) -> Bool { Int(@next_key) < Int.max_value() }
 
-// A member can start on a date that it already covers, or on any if its first version is open.
+// A member can start on any date, but a version in front takes a key.
 pub spec fn Dimension.accepts_start(self, natural_key: Str, date: Date) -> Bool {
   versions = @versions_of(natural_key)
-  rules.covers(versions, date) or (versions.size > 0 and versions[0].valid_to is none)
+  versions.size > 0
+    and (rules.covers(versions, date) or rules.can_move_back(versions[0]) or @has_key_left())
 }
 
 // What an accepted `start_earlier` does.
@@ -590,10 +613,14 @@ pub spec fn is_started(
     rules.is_empty(outcome) and identical(after, before)
   } else {
     earlier.size > 0
-      and rules.starts_on(date, earlier, now)
-      and identical(outcome, Outcome { rewritten: [now[0]] })
+      and (if rules.can_move_back(earlier[0]) {
+        rules.starts_on(date, earlier, now) and identical(outcome, Outcome { rewritten: [now[0]] })
+      } else {
+        rules.has_one_in_front(before.next_key, date, earlier, now)
+          and identical(outcome, Outcome { new_rows: [now[0]] })
+      })
       and after.facts_of(natural_key) == before.facts_of(natural_key)
-      and after.next_key == before.next_key
+      and Int(after.next_key) == Int(before.next_key) + outcome.new_rows.size
       and keeps_others(natural_key, before, after)
   }
 }
@@ -648,7 +675,7 @@ pub spec fn Dimension.is_at_fault(
           and rules.is_true_on(row, record.date)
           and not rules.has_last_values(row, records, record)
       }
-      :unknown_natural_key | :natural_key_exists | :out_of_keys | :first_version_closed(_) => false
+      :unknown_natural_key | :natural_key_exists | :out_of_keys => false
     }
   }
 }

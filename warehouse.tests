@@ -39,4 +39,10 @@ test "the proved loader follows a dimension through an earlier start" {
   expect warehouse.rows.values() == ann_rows() + dimension.versions_of("bob")
   expect warehouse.rows[key(10)].valid_from == day("07-20")
   expect warehouse.facts.values() == [fact(1, "07-20", 10)]
+
+  south = Change { ..change("08-01", "region", "South"), natural_key: "bob" }
+  warehouse.apply(edit dimension, south, may_split: false)
+  warehouse.start_earlier(edit dimension, "bob", day("07-10"))
+  expect warehouse.rows.size == 6
+  for row in dimension.versions_of("bob") { expect warehouse.rows[row.key] == row }
 }

@@ -16,7 +16,7 @@ spec fn is_against(reason: Refusal, record: Record, versions: [Row], may_split: 
         and rules.is_true_on(row, record.date)
         and not rules.has_values(row, record.values)
     }
-    :unknown_natural_key | :natural_key_exists | :out_of_keys | :first_version_closed(_) => false
+    :unknown_natural_key | :natural_key_exists | :out_of_keys => false
   }
 }
 

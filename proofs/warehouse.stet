@@ -256,6 +256,7 @@ proof fn started_row_can_be_written(
       and was.natural_key == natural_key
   }
 
+  keys_are_below_next(table, before)
   prove has_just(table, natural_key, before.versions_of(natural_key))
   prove every name: Text { after.facts_of(name) == before.facts_of(name) }
 }
@@ -277,17 +278,13 @@ proof fn started_rows_match(
   listed = outcome.rewritten + outcome.new_rows
   started_row_can_be_written(table, natural_key, date, before, after, outcome)
   prove every name: Text { has_just(written, name, after.versions_of(name)) } by {
-    if name == natural_key and not rules.covers(before.versions_of(name), date) {
-      first_row_matches(
-        table,
-        written,
-        name,
-        date,
-        before.versions_of(name),
-        after.versions_of(name),
-      )
+    earlier = before.versions_of(name)
+    if name != natural_key or rules.covers(earlier, date) {
+      other_rows_match(table, written, name, earlier, listed)
+    } else if rules.can_move_back(earlier[0]) {
+      first_row_matches(table, written, name, date, earlier, after.versions_of(name))
     } else {
-      other_rows_match(table, written, name, before.versions_of(name), listed)
+      front_row_matches(table, written, name, earlier, after.versions_of(name))
     }
   }
 }
@@ -304,6 +301,20 @@ proof fn first_row_matches(
   require before.size > 0 and rules.starts_on(date, before, after)
   require is_written(table, written, [after[0]])
   claim has_just(written, natural_key, after)
+}
+
+proof fn front_row_matches(
+  table: RowTable,
+  written: RowTable,
+  natural_key: Text,
+  before: [Row],
+  after: [Row],
+) {
+  require has_just(table, natural_key, before) and rules.has_distinct_keys(after)
+  require rules.is_behind_one(before, after) and is_written(table, written, [after[0]])
+  claim has_just(written, natural_key, after)
+
+  prove every i in 1..after.size { identical(after[i], before[i - 1]) }
 }
 
 proof fn same_facts_match(table: FactTable, before: Dimension, after: Dimension) {

@@ -12,11 +12,12 @@ head -n 1 "$package/package.stet" > package.stet
 echo >> package.stet
 sed -n '/^    limits/,/^$/s/^    //p' "$package/README.md" >> package.stet
 
-# Writes a loader to the file $1, which calls $2 with a change and $3 with an extract.
+# Writes a loader to the file $1, which calls $2 with a change and $3 with an extract. It also puts
+# a version in front of a closed one, which no ban stops.
 write_loader() {
   cat > "$1" <<END
 import time { Date }
-import warehouse/splitter { Change, Dimension, Record, SurrogateKey }
+import warehouse/splitter { Change, Dimension, Fact, FactId, Record, SurrogateKey }
 
 fn main() {
   var customers = Dimension.load([], next_key: SurrogateKey(1))
@@ -25,6 +26,14 @@ fn main() {
   change = Change { natural_key: "ann", date, values: Map.of_pairs([("region", "West")]) }
   _ = customers.${2:-apply}(change)
   _ = customers.${3:-apply_extract}([Record { natural_key: "ann", date, values: change.values }])
+
+  _ = customers.apply_extract([
+    Record { natural_key: "cy", date: Date { ..date, month: 8 }, values: Map.of_pairs([("region", "North")]) },
+    Record { natural_key: "cy", date: Date { ..date, month: 8, day: 2 }, values: Map.of_pairs([("region", "South")]) },
+  ])
+  early = Date { ..date, month: 7, day: 20 }
+  front = customers.start_earlier("cy", early).new_rows[0]
+  customers.add_fact(Fact { id: FactId(1), date: early, key: front.key })
 }
 END
 }

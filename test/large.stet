@@ -62,27 +62,30 @@ fn correct_every_version(members: Int, versions: Int) {
 // Each member is started on each of the `days` days before its first, from the latest back, and
 // gets a sale on each. That would be far too slow if a call looked at all the members, or all its
 // facts.
-fn start_every_member(members: Int, days: Int) {
-  var dimension = load_with_facts(rows_for(members, versions: 1))
+fn start_every_member(members: Int, versions: Int, days: Int) {
+  var dimension = load_with_facts(rows_for(members, versions))
   started = Clock.monotonic()
   for member in 0..members {
     natural_key = "member {member}"
     for back in 1..=days {
-      if dimension.start_earlier(natural_key, day(-back)).rewritten.size != 1 {
-        panic("{natural_key} should start a day earlier")
-      }
+      outcome = dimension.start_earlier(natural_key, day(-back))
+      written = if versions == 1 { outcome.rewritten.size } else { outcome.new_rows.size }
+      if written != 1 { panic("{natural_key} should start a day earlier") }
 
       key = dimension.key_on(natural_key, day(-back)) else panic("a version should cover the day")
       dimension.add_fact(Fact { id: FactId(-(member * days + back)), date: day(-back), key })
     }
   }
 
-  Console.print("{members} members with {days} early sales each: {Clock.monotonic() - started}")
+  Console.print("{members} members with {versions} versions each")
+  Console.print("  {days} early sales each: {Clock.monotonic() - started}")
 }
 
 fn main() {
   correct_every_version(members: 200_000, versions: 5)
   correct_every_version(members: 1, versions: 50_000)
-  start_every_member(members: 200_000, days: 5)
-  start_every_member(members: 1, days: 50_000)
+  for versions in [1, 2] {
+    start_every_member(members: 200_000, versions, days: 5)
+    start_every_member(members: 1, versions, days: 50_000)
+  }
 }

@@ -12,8 +12,6 @@ test "a refusal says why" {
   expect "{Refusal.natural_key_exists}" == "the natural key already has versions"
   expect "{Refusal.no_values}" == "the change names no attribute"
   expect "{Refusal.out_of_keys}" == "there are no surrogate keys left"
-  expect "{Refusal.first_version_closed(key(1))}"
-    == "the first version, 1, is closed, so it can't start earlier"
 }
 
 test "a refused extract names each record that's at fault" {
