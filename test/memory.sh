@@ -5,6 +5,21 @@ set -e
 work=$(mktemp -d)
 trap 'rm -rf "$work"' EXIT
 stet build bench/memory.stet -o "$work/memory"
-"$work/memory" plain oldest_first
-"$work/memory" splitting oldest_first
-"$work/memory" splitting newest_first
+
+status=0
+run() { "$work/memory" "$@" || status=1; }
+
+run plain oldest_first 1 1460
+run splitting oldest_first 1 1460
+run splitting newest_first 1 1460
+
+# Each way of moving facts, in each order that it accepts, for one product and for many.
+for members in 1 100; do
+  run plain oldest_first $members 365
+  for order in oldest_first newest_first shuffled; do
+    run splitting $order $members 365
+    run extract $order $members 365
+  done
+done
+
+exit $status
