@@ -20,6 +20,7 @@ None.
     be added. Every day that already had a version keeps its key and its values.
 12. Any known member can be started on any date while a key is left, and no closed version changes
     by it.
+13. Memory follows the rows and facts that are held, however often facts have moved.
 
 Rules 1 to 8 hold for an extract and for `start_earlier` as they do for a change. For rule 6, the
 values that a member was first given aren't changes.

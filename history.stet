@@ -16,6 +16,8 @@ pub type History {
   order: List<Id<Row>>,
   events: IdMap<Event> = IdMap.new(),
   links: Groups<Row, Event> = Groups.new(),
+  // How many times a fact has left a group since `links` was last compacted.
+  vacated: Size = 0,
 }
   claim every id in @order { @versions.has(id) }
   claim every j in 0..@order.size {
@@ -310,6 +312,7 @@ fn History.cut(edit self, position: Size, later_part: Row) -> List<Reassignment>
   claim rules.reports_facts(result, (old self).facts(), @facts())
 
   earlier = @order[position]
+  moving = @facts_from(later_part.valid_from, earlier)
   later = @versions.add(later_part)
   @versions.at(earlier).valid_to = later_part.valid_from
   @order.insert(position + 1, later)
@@ -318,12 +321,6 @@ fn History.cut(edit self, position: Size, later_part: Row) -> List<Reassignment>
   prove every i in position + 1..old @order.size { identical(after[i + 1], (old self).rows()[i]) }
   prove lemmas.is_cut(position, later_part, (old self).rows(), after)
   proof lemmas.cut_stays_unbroken(position, later_part, (old self).rows(), after)
-
-  moving = @links.members_of(earlier).filter(id => @events.at(id).date >= later_part.valid_from)
-  prove every id: Id<Event> {
-    moving.has(id)
-      == (@links.owner_of(id) == earlier and @events.at(id).date >= later_part.valid_from)
-  }
 
   for at, event in moving {
     invariant @links.joins(@versions, @events)
@@ -349,7 +346,32 @@ fn History.cut(edit self, position: Size, later_part: Row) -> List<Reassignment>
   from = @versions.at(earlier).key
   moves = moving.map(id => Reassignment { fact: @events.at(id).id, from, to: later_part.key })
   proof moves_are_reported(old self, self, moving, from, later_part.key, moves)
+  @reclaim_room(moves.size)
   moves
+}
+
+// Returns a version's facts that are dated on or after `date`.
+fn History.facts_from(self, date: Date, version: Id<Row>) -> List<Id<Event>> {
+  claim result.all_distinct(id => id)
+  claim every id: Id<Event> {
+    result.has(id) == (@links.owner_of(id) == version and @events.at(id).date >= date)
+  }
+
+  @links.members_of(version).filter(id => @events.at(id).date >= date)
+}
+
+// Call this whenever facts have moved. A group never gives back the room of those that leave it,
+// even by `remove_owner`, but a copy has none to spare. Waiting for as many moves as there are
+// facts and versions keeps the copying in proportion to the moves.
+fn History.reclaim_room(edit self, moves: Size) {
+  claim identical(self, History { ..old self, vacated: @vacated })
+
+  if @vacated + moves <= @events.size() + @order.size {
+    @vacated += moves
+  } else {
+    @links = copy @links
+    @vacated = 0
+  }
 }
 
 // Replaces all the versions with `rows`, which have the old ones' keys and first days among them.
