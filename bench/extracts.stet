@@ -1,4 +1,5 @@
-// Takes a million records in each of three shapes, and checks the outcomes.
+// Takes a million records in each of three shapes, replays years of nights, and checks the
+// outcomes.
 
 import splitter { Dimension, Fact, FactId, Record, SurrogateKey }
 import time { Date }
@@ -63,8 +64,38 @@ fn cut_daily(days: Int) {
   }
 }
 
+// Each night gives every member a new price, and then ten sales. That would be far too slow if an
+// extract looked at a member's earlier versions or their facts.
+fn replay(members: Int, days: Int) {
+  started = Clock.monotonic()
+  names = List.filled_by(members, member => "product {member}")
+  var dimension = Dimension.load([], next_key: SurrogateKey(1)), sold = 0
+  for name in names { _ = dimension.add_member(name, day(0), Map()) }
+
+  for number in 0..days {
+    date = day(number)
+    values = Map<Text, Text?>.of_pairs([("price", "{number}")])
+    outcome = dimension.apply_extract(names.map(name => Record { natural_key: name, date, values }))
+    if outcome.reassigned.size > 0 { panic("no fact should move") }
+
+    for name in names {
+      key = dimension.key_on(name, date) else panic("a version should cover the day")
+      for id in sold..sold + 10 { dimension.add_fact(Fact { id: FactId(id), date, key }) }
+      sold += 10
+    }
+  }
+
+  took = Clock.monotonic() - started
+  Console.print("replaying {days} nights of {members} members: {took}")
+  if took >= 10s { panic("the replay should take under ten seconds") }
+  if not names.all(name => dimension.versions_of(name).size == days) {
+    panic("each member should have a version for each day")
+  }
+}
+
 fn main() {
   take_a_night(members: 1_000_000)
   backfill(versions: 100_000)
   cut_daily(days: 1_000_000)
+  replay(members: 100, days: 1095)
 }
