@@ -1,5 +1,7 @@
 // The versions of one natural key, and the facts that point to them.
 
+part proofs/history
+
 import idmap { Groups, Id, IdMap }
 import time { Date }
 import ./rules
@@ -118,7 +120,19 @@ pub fn History.facts(self) -> List<Fact> {
       and result[i] == Fact { id: event.id, date: event.date, key }
   }
 
-  @events.ids().map(id => {
+  @facts_for(@events.ids())
+}
+
+fn History.facts_for(self, ids: [Id<Event>]) -> List<Fact> {
+  proved require every id in ids { @events.has(id) }
+  claim result.size == ids.size
+  claim every i, id in ids {
+    @events.get(id) is some(event)
+      and @key_of(id) is some(key)
+      and result[i] == Fact { id: event.id, date: event.date, key }
+  }
+
+  ids.map(id => {
     owner = @links.owner_of(id) else panic("every fact is linked")
     event = @events.at(id)
     Fact { id: event.id, date: event.date, key: @versions.at(owner).key }
@@ -140,7 +154,19 @@ pub fn History.position_on(self, date: Date) -> Size? {
   claim every i, row in @rows() { rules.is_true_on(row, date) == (result == i) }
 
   proof lemmas.unbroken_rows_never_overlap(@rows())
-  begun = @order.partition_point(id => @versions.at(id).valid_from <= date)
+  position_in(@versions, @order, date)
+}
+
+fn position_in(versions: IdMap<Row>, order: [Id<Row>], date: Date) -> Size? {
+  proved require every id in order { versions.has(id) }
+  proved require rules.is_unbroken(order.map(id => versions.at(id)))
+  claim (result is none) == (date < versions.at(order[0]).valid_from)
+  claim if result is some(position) {
+    position < order.size and versions.at(order[position]).covers(date)
+  }
+
+  proof lemmas.unbroken_rows_never_overlap(order.map(id => versions.at(id)))
+  begun = order.partition_point(id => versions.at(id).valid_from <= date)
   if begun == 0 { none } else { begun - 1 }
 }
 
@@ -374,42 +400,42 @@ fn History.reclaim_room(edit self, moves: Size) {
   }
 }
 
-// Replaces all the versions with `rows`, which have the old ones' keys and first days among them.
-// Each fact moves at most once, however many times its version was cut.
-pub fn History.replace_rows(edit self, take rows: List<Row>) -> Outcome {
-  proved require lemmas.can_replace(@rows(), rows)
+// Replaces the versions after the first `kept` with `rows`, which have their keys and first days
+// among them. It only looks at the facts of versions that are cut, and moves each at most once.
+pub fn History.replace_rows(edit self, kept: Size, take rows: List<Row>) -> Outcome {
+  proved require lemmas.can_follow(@rows(), kept, rows)
   spec before = (old self).rows()
 
-  claim lemmas.is_settled(before, old rows, @rows())
+  claim lemmas.is_settled(before, before[..kept] + old rows, @rows())
   claim rules.reports_rows(result, before, @rows()) and rules.lists_net_rows(result, before)
   claim rules.reports_facts(result.reassigned, (old self).facts(), @facts())
   claim @fact_ids() == (old self).fact_ids()
 
-  var outcome = @compare_rows(edit rows)
-  facts = @facts()
-  proof lemmas.unbroken_rows_never_overlap(before)
-  self = History.of_unbroken(rows)
-  @adopt(facts)
-  outcome.reassigned = moves_between(facts, @facts())
+  var outcome = @compare_rows(kept, edit rows)
+  outcome.reassigned = @put_rows(kept, rows)
   outcome
 }
 
 // Returns the rows that are new or different. The others aren't written, so they're put back just
 // as the warehouse has them, down to the order of their attributes.
-fn History.compare_rows(self, edit rows: List<Row>) -> Outcome {
-  proved require lemmas.can_replace(@rows(), rows)
-  claim lemmas.is_settled(@rows(), old rows, rows) and lemmas.can_replace(@rows(), rows)
-  claim rules.reports_rows(result, @rows(), rows) and rules.lists_net_rows(result, @rows())
+fn History.compare_rows(self, kept: Size, edit rows: List<Row>) -> Outcome {
+  proved require lemmas.can_follow(@rows(), kept, rows)
+  spec past = @rows()[..kept]
+
+  claim lemmas.is_settled(@rows(), past + old rows, past + rows)
+  claim lemmas.can_follow(@rows(), kept, rows)
+  claim rules.reports_rows(result, @rows(), past + rows) and rules.lists_net_rows(result, @rows())
 
   var outcome = Outcome {}
   for at in 0..rows.size {
     invariant lemmas.is_compared_until(at, @rows(), old rows, rows, outcome)
 
-    proof lemmas.unbroken_rows_never_overlap(old rows)
+    proof lemmas.unbroken_rows_never_overlap(past + old rows)
+    prove identical((past + old rows)[kept + at], rows[at])
     position = @position_on(rows[at].valid_from) else panic("the first day stays the same")
     was = @row_at(position)
     prove identical(was, @rows()[position])
-    proof lemmas.only_the_covering_version_can_match(@rows(), old rows, position, at)
+    proof lemmas.only_the_covering_version_can_match(@rows(), past + old rows, position, kept + at)
     if was.key != rows[at].key {
       outcome.new_rows.push(rows[at])
     } else if was != rows[at] {
@@ -421,22 +447,161 @@ fn History.compare_rows(self, edit rows: List<Row>) -> Outcome {
     prove lemmas.settles(@rows(), (old rows)[at], rows[at])
   }
 
-  proof lemmas.compared_rows_are_reported(@rows(), old rows, rows, outcome)
+  proof lemmas.compared_rows_are_reported(@rows(), kept, old rows, rows, outcome)
   outcome
 }
 
-// Adds facts whose keys may be out of date, each to the version that covers its date.
-fn History.adopt(edit self, facts: [Fact]) {
-  proved require @facts().is_empty() and rules.has_distinct_ids(facts)
-  proved require every fact in facts { fact.date >= @row_at(0).valid_from }
-  claim identical(@rows(), (old self).rows())
-  claim lemmas.are_same_facts(facts, @facts())
+// Puts `rows` after the first `kept` versions, and returns the moves of facts, in date order.
+fn History.put_rows(edit self, kept: Size, take rows: List<Row>) -> List<Reassignment> {
+  proved require lemmas.can_follow(@rows(), kept, rows)
+  claim identical(@rows(), (old self).rows()[..kept] + old rows)
+  claim rules.reports_facts(result, (old self).facts(), @facts())
+  claim @fact_ids() == (old self).fact_ids()
 
-  for at, fact in facts {
-    invariant lemmas.are_same_facts(facts[..at], @facts())
+  ids = rows.map(row => @version_from(row.valid_from))
+  cut = @versions_cut_by(rows, ids)
+  loose = @facts_in(cut)
+  before = @facts_for(loose)
+  proof old_ids_can_be_reused(self, kept, rows, ids)
+  write_rows(edit @versions, edit @order, kept, rows, ids)
+  proof written_rows_follow(old self, @versions, @order, kept, old rows, ids, cut)
+  unlink(edit @links, cut)
+  link_by_date(edit @links, loose, @versions, @order, @events)
 
-    key = @key_on(fact.date) else panic("a version covers each fact's date")
-    @add_fact(Fact { ..fact, key }) catch _ { panic("that version covers the fact's date") }
+  moves = moves_between(before, @facts_for(loose))
+  proof loose_moves_are_all(old self, self, loose, moves)
+  @reclaim_room(loose.size)
+  moves
+}
+
+// Returns the version that begins on a date, if there is one.
+fn History.version_from(self, date: Date) -> Id<Row>? {
+  claim is_version_from(self, date, result)
+
+  proof lemmas.unbroken_rows_never_overlap(@rows())
+  id = @order[try @position_on(date)]
+  if @versions.at(id).valid_from == date { id } else { none }
+}
+
+// Returns the versions that `rows` give another end. `ids` has the version that each row replaces.
+fn History.versions_cut_by(self, rows: [Row], ids: [Id<Row>?]) -> Set<Id<Row>> {
+  proved require are_versions_of(self, rows, ids)
+  claim has_cut_versions(self, rows, ids, result)
+
+  var cut = Set<Id<Row>>()
+  for at, row in rows {
+    invariant has_cut_versions(self, rows[..at], ids[..at], cut)
+
+    if ids[at] is some(id) and @versions.at(id).valid_to != row.valid_to { _ = cut.add(id) }
+  }
+
+  cut
+}
+
+// Returns the facts of some versions, in the order they were added.
+fn History.facts_in(self, versions: Set<Id<Row>>) -> List<Id<Event>> {
+  claim result.all_distinct(id => id) and every id in result { @events.has(id) }
+  claim every id: Id<Event> {
+    result.has(id) == (@links.owner_of(id) is some(owner) and versions.has(owner))
+  }
+
+  var found = List<Id<Event>>()
+  for version in versions {
+    invariant found.all_distinct(id => id)
+    invariant every id: Id<Event> {
+      found.has(id)
+        == (@links.owner_of(id) is some(owner) and versions.has(owner) and not _rest.has(owner))
+    }
+
+    found.extend(@links.members_of(version))
+  }
+
+  var numbered = found.map(id => (@events.position_of(id), id))
+  numbered.sort_by(pair => pair.0)
+  numbered.map(pair => pair.1)
+}
+
+// Puts `rows` after the first `kept` versions. One that replaces a version takes over its id.
+fn write_rows(
+  edit versions: IdMap<Row>,
+  edit order: List<Id<Row>>,
+  kept: Size,
+  take rows: List<Row>,
+  ids: [Id<Row>?],
+) {
+  proved require ids.size == rows.size and can_reuse(versions, order, kept, ids)
+  claim are_written(old versions, old order, versions, order, kept, old rows, ids, ids.size)
+
+  order.truncate(kept)
+  for at, row in take rows {
+    invariant are_written(old versions, old order, versions, order, kept, old rows, ids, at)
+
+    if ids[at] is some(id) {
+      versions.at(id) = row
+      order.push(id)
+    } else {
+      order.push(versions.add(row))
+    }
+  }
+}
+
+fn unlink(edit links: Groups<Row, Event>, versions: Set<Id<Row>>) {
+  claim every id: Id<Event> {
+    was = (old links).owner_of(id)
+    links.owner_of(id) == if was is some(owner) and versions.has(owner) { none } else { was }
+  }
+
+  for version in versions {
+    invariant every id: Id<Event> {
+      was = (old links).owner_of(id)
+      links.owner_of(id)
+        == if was is some(owner) and versions.has(owner) and not _rest.has(owner) {
+          none
+        } else {
+          was
+        }
+    }
+
+    _ = links.remove_owner(version)
+  }
+}
+
+// Links each of the `loose` facts to the version that covers its date.
+fn link_by_date(
+  edit links: Groups<Row, Event>,
+  loose: [Id<Event>],
+  versions: IdMap<Row>,
+  order: [Id<Row>],
+  events: IdMap<Event>,
+) {
+  proved require links.joins(versions, events) and every id in order { versions.has(id) }
+  proved require rules.is_unbroken(order.map(id => versions.at(id)))
+  proved require every id in loose {
+    events.get(id) is some(event) and versions.at(order[0]).valid_from <= event.date
+  }
+
+  claim links.joins(versions, events)
+  claim every id: Id<Event> {
+    if loose.has(id) {
+      is_linked(id, links, versions, order, events)
+    } else {
+      links.owner_of(id) == (old links).owner_of(id)
+    }
+  }
+
+  for at, event in loose {
+    invariant links.joins(versions, events)
+    invariant every id: Id<Event> {
+      if loose[..at].has(id) {
+        is_linked(id, links, versions, order, events)
+      } else {
+        links.owner_of(id) == (old links).owner_of(id)
+      }
+    }
+
+    position = position_in(versions, order, events.at(event).date)
+      else panic("a version covers each fact's date")
+    links.put(order[position], event)
   }
 }
 

@@ -243,6 +243,18 @@ pub spec fn can_replace(before: [Row], rows: [Row]) -> Bool {
     and (before.size == 0 or rows[0].valid_from == before[0].valid_from)
 }
 
+// So it is once `rows` are put after the first `kept` of the old versions.
+pub spec fn can_follow(before: [Row], kept: Int, rows: [Row]) -> Bool {
+  0 <= kept <= before.size and can_replace(before, before[..kept] + rows)
+}
+
+pub proof fn later_versions_are_in_the_rows(before: [Row], kept: Int, rows: [Row], i: Int) {
+  require has_distinct_keys(before) and can_follow(before, kept, rows) and kept <= i < before.size
+  claim any row in rows {
+    row.key == before[i].key and row.valid_from == before[i].valid_from
+  }
+}
+
 // `after` equals `rows`, and a row that equals an old version is that very version.
 pub spec fn is_settled(before: [Row], rows: [Row], after: [Row]) -> Bool {
   after.size == rows.size and every i in 0..rows.size { settles(before, rows[i], after[i]) }
@@ -294,17 +306,30 @@ pub proof fn only_the_covering_version_can_match(
 
 pub proof fn compared_rows_are_reported(
   before: [Row],
+  kept: Int,
   rows: [Row],
   after: [Row],
   outcome: Outcome,
 ) {
-  require can_replace(before, rows) and is_compared_until(rows.size, before, rows, after, outcome)
-  claim can_replace(before, after)
-  claim reports_rows(outcome, before, after)
+  require is_unbroken(before) and can_follow(before, kept, rows)
+  require is_compared_until(rows.size, before, rows, after, outcome)
+
+  spec past = before[..kept]
+
+  claim is_settled(before, past + rows, past + after)
+  claim can_follow(before, kept, after)
+  claim reports_rows(outcome, before, past + after)
   claim lists_net_rows(outcome, before)
 
-  unbroken_rows_never_overlap(rows)
+  unbroken_rows_never_overlap(before)
+  unbroken_rows_never_overlap(past + rows)
+  prove every row in past { settles(before, row, row) }
   prove every i in 0..rows.size { after[i].has_place_of(rows[i]) }
+  prove every i in 0..kept + rows.size { (past + after)[i].has_place_of((past + rows)[i]) }
+  prove every i, row in rows {
+    identical((past + rows)[kept + i], row) and identical((past + after)[kept + i], after[i])
+  }
+
   filter_keeps_order(rows, row => has_key(before, row.key) and not before.has(row))
   filter_keeps_order(rows, row => not has_key(before, row.key))
 }

@@ -491,7 +491,7 @@ fn Dimension.replace_versions(edit self, natural_key: Str, take versions: List<R
   claim keeps_others(natural_key, old self, self) and @next_key == old @next_key
 
   outcome = if edit @histories.get(natural_key) is some(history) {
-    history.replace_rows(versions)
+    history.replace_rows(kept: 0, versions)
   } else {
     @histories[natural_key] = History.of_unbroken(versions)
     Outcome { new_rows: versions }

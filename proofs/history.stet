@@ -1,0 +1,168 @@
+// What each step of `put_rows` does to a History's fields, and proofs that the steps add up.
+
+part of history
+
+spec fn is_version_from(history: History, date: Date, found: Id<Row>?) -> Bool {
+  (if found is some(id) {
+    history.order.has(id) and history.versions.at(id).valid_from == date
+  }) and every id in history.order { history.versions.at(id).valid_from != date or found == id }
+}
+
+spec fn are_versions_of(history: History, rows: [Row], ids: [Id<Row>?]) -> Bool {
+  ids.size == rows.size
+    and every i, row in rows { is_version_from(history, row.valid_from, ids[i]) }
+}
+
+spec fn has_cut_versions(
+  history: History,
+  rows: [Row],
+  ids: [Id<Row>?],
+  cut: Set<Id<Row>>,
+) -> Bool {
+  ids.size == rows.size and every i, row in rows {
+    if ids[i] is some(id) and history.versions.get(id) is some(was) {
+      was.valid_to == row.valid_to or cut.has(id)
+    }
+  }
+}
+
+// No id comes up twice among the first `kept` versions and those that rows replace.
+spec fn can_reuse(versions: IdMap<Row>, order: [Id<Row>], kept: Int, ids: [Id<Row>?]) -> Bool {
+  0 <= kept <= order.size and are_distinct_in(versions, order) and every j in 0..ids.size {
+    if ids[j] is some(id) {
+      versions.has(id)
+        and (every i in 0..kept { order[i] != id })
+        and every i in 0..j { ids[i] != id }
+    }
+  }
+}
+
+spec fn are_distinct_in(versions: IdMap<Row>, order: [Id<Row>]) -> Bool {
+  every j in 0..order.size {
+    versions.has(order[j]) and every i in 0..j { order[i] != order[j] }
+  }
+}
+
+// The first `kept` versions are as they were, and the rows before `end` follow them.
+spec fn are_written(
+  old_versions: IdMap<Row>,
+  old_order: [Id<Row>],
+  versions: IdMap<Row>,
+  order: [Id<Row>],
+  kept: Int,
+  rows: [Row],
+  ids: [Id<Row>?],
+  end: Int,
+) -> Bool {
+  0 <= kept <= old_order.size
+    and 0 <= end <= rows.size == ids.size
+    and order.size == kept + end
+    and are_distinct_in(versions, order)
+    and (every id: Id<Row> { versions.has(id) or not old_versions.has(id) })
+    and (every i in 0..kept {
+      order[i] == old_order[i] and identical(versions.get(order[i]), old_versions.get(order[i]))
+    })
+    and every i in kept..order.size {
+      identical(versions.get(order[i]), some(rows[i - kept]))
+        and if ids[i - kept] is some(id) { order[i] == id } else { not old_versions.has(order[i]) }
+    }
+}
+
+spec fn is_linked(
+  id: Id<Event>,
+  links: Groups<Row, Event>,
+  versions: IdMap<Row>,
+  order: [Id<Row>],
+  events: IdMap<Event>,
+) -> Bool {
+  events.get(id) is some(event)
+    and links.owner_of(id) is some(owner)
+    and order.has(owner)
+    and versions.get(owner) is some(row)
+    and row.covers(event.date)
+}
+
+proof fn old_ids_can_be_reused(history: History, kept: Int, rows: [Row], ids: [Id<Row>?]) {
+  require lemmas.can_follow(history.rows(), kept, rows) and are_versions_of(history, rows, ids)
+  claim can_reuse(history.versions, history.order, kept, ids)
+
+  whole = history.rows()[..kept] + rows
+  lemmas.unbroken_rows_never_overlap(whole)
+  prove every i, row in rows { identical(whole[kept + i], row) }
+  prove every i in 0..kept { identical(whole[i], history.versions.at(history.order[i])) }
+  prove every j in 0..rows.size {
+    every i in 0..j { rows[i].valid_from < rows[j].valid_from }
+  }
+}
+
+// The old version is still there under its id, and has its dates unless it was cut.
+spec fn survives(
+  id: Id<Row>,
+  before: History,
+  versions: IdMap<Row>,
+  order: [Id<Row>],
+  cut: Set<Id<Row>>,
+) -> Bool {
+  order.has(id)
+    and before.versions.get(id) is some(was)
+    and versions.get(id) is some(row)
+    and row.key == was.key
+    and row.valid_from == was.valid_from
+    and (row.valid_to == was.valid_to or cut.has(id))
+}
+
+proof fn written_rows_follow(
+  before: History,
+  versions: IdMap<Row>,
+  order: [Id<Row>],
+  kept: Int,
+  rows: [Row],
+  ids: [Id<Row>?],
+  cut: Set<Id<Row>>,
+) {
+  require lemmas.can_follow(before.rows(), kept, rows) and are_versions_of(before, rows, ids)
+  require has_cut_versions(before, rows, ids, cut)
+  require are_written(before.versions, before.order, versions, order, kept, rows, ids, ids.size)
+  claim identical(order.map(id => versions.at(id)), before.rows()[..kept] + rows)
+  claim every id in before.order { survives(id, before, versions, order, cut) }
+  claim every id: Id<Event> {
+    if before.events.get(id) is some(event) { versions.at(order[0]).valid_from <= event.date }
+  }
+
+  whole = before.rows()[..kept] + rows
+  lemmas.unbroken_rows_never_overlap(before.rows())
+  prove every i in 0..order.size { identical(versions.at(order[i]), whole[i]) }
+  prove every i in 0..before.order.size {
+    survives(before.order[i], before, versions, order, cut)
+  } by {
+    if i < kept {
+      prove order[i] == before.order[i]
+    } else {
+      was = before.rows()[i]
+      lemmas.later_versions_are_in_the_rows(before.rows(), kept, rows, i)
+      if rows.find_where(row => row.key == was.key and row.valid_from == was.valid_from)
+          is some(at) {
+        prove is_version_from(before, was.valid_from, ids[at])
+        prove ids[at] == before.order[i]
+        prove order[kept + at] == before.order[i]
+          and identical(versions.get(order[kept + at]), some(rows[at]))
+      }
+    }
+  }
+}
+
+// If only the `loose` facts can have other keys, their moves are all that there are.
+proof fn loose_moves_are_all(
+  before: History,
+  after: History,
+  loose: [Id<Event>],
+  moves: [Reassignment],
+) {
+  require identical(before.events, after.events) and every id in loose { before.events.has(id) }
+  require loose.size <= 1 << 48
+  require every id: Id<Event> { loose.has(id) or after.key_of(id) == before.key_of(id) }
+  require rules.reports_facts(moves, before.facts_for(loose), after.facts_for(loose))
+  claim rules.reports_facts(moves, before.facts(), after.facts())
+
+  prove every id in loose { before.events.ids().has(id) }
+}
