@@ -21,6 +21,8 @@ None.
 12. Any known member can be started on any date while a key is left, and no closed version changes
     by it.
 13. Memory follows the rows and facts that are held, however often facts have moved.
+14. A change or an extract spends time only on the facts of the versions that it cuts, and none on the
+    versions before a member's earliest change or record.
 
 Rules 1 to 8 hold for an extract and for `start_earlier` as they do for a change. For rule 6, the
 values that a member was first given aren't changes.
@@ -46,6 +48,7 @@ values that a member was first given aren't changes.
 - Natural keys, attribute names and values are compared exactly, including case and spaces.
 - A change's outcome always lists the version that covered the change's date as rewritten. It lists
   a later one only if that differs, which may be just in `changed`.
+- A change's moves are in no set order.
 - The last surrogate key is one below the largest Int. After that, a call that needs one is refused.
 - An extract's repeats are merged before they're judged. So they make one fault at most, and a record
   that names no attribute is at fault only if its repeats name none either.

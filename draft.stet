@@ -11,7 +11,8 @@ import ./rows { Record, Row, SurrogateKey }
 import ./rules
 
 pub type Draft {
-  // The versions before the extract, from the earliest to the latest. A new member has none.
+  // The versions before the extract, from one that begins by the earliest record to the latest. A
+  // new member has none.
   pub readonly original: List<Row>,
   // How many of those have been put in `rows`.
   reached: Size,
@@ -29,6 +30,7 @@ pub type Draft {
   claim is_carrying(@taken, @original, @reached, @rows, @carried)
   claim rules.alters_only(@taken, @original, @rows)
   claim rules.forgets_no_change(@original, @rows)
+  claim marks_the_first(@original, @rows)
   claim spares_the_past(@taken, @original, @reached, @rows, @carried)
 
 pub fn Draft.new(take original: List<Row>) -> Draft {
@@ -129,6 +131,8 @@ pub fn Draft.finish(edit self) {
   while @reached < @original.size { @advance() }
 }
 
+pub fn Draft.into_rows(take self) -> List<Row> { @rows }
+
 // Puts the next original version in `rows`, with the values that are carried into it.
 fn Draft.advance(edit self) {
   require @reached < @original.size
@@ -191,15 +195,44 @@ pub spec fn Draft.finishes(self, before: Draft) -> Bool {
     }
 }
 
+// All of a member's versions, once the rows have taken the place of the original ones.
+pub spec fn Draft.applied_to(self, versions: [Row]) -> [Row] {
+  versions[..max(versions.size - @original.size, 0)] + @rows
+}
+
+// The draft began with the last of the versions, and has no key of an earlier one.
+pub spec fn Draft.is_of(self, versions: [Row]) -> Bool {
+  (versions.size == 0 or rules.is_unbroken(versions))
+    and rules.has_distinct_keys(versions)
+    and lemmas.is_tail(@original, versions)
+    and every i in 0..versions.size - @original.size { not rules.has_key(@rows, versions[i].key) }
+}
+
 // What `finish` leaves: a whole history that has each record's values, and is otherwise as it was.
-pub proof fn is_right(draft: Draft) {
-  require draft.is_finished()
-  claim rules.is_unbroken(draft.rows) and rules.has_distinct_keys(draft.rows)
-  claim rules.keeps_history(draft.taken, draft.original, draft.rows)
-  claim every record in draft.taken { rules.is_true_in(record, draft.rows) }
-  claim every j, was in draft.original {
-    if was.valid_to is some(end) and not differs_before(end, draft.taken, draft.original) {
-      j < draft.rows.size and identical(draft.rows[j], was)
+pub proof fn is_right(draft: Draft, before: [Row]) {
+  require draft.is_finished() and draft.is_of(before)
+
+  spec after = draft.applied_to(before)
+
+  claim rules.is_unbroken(after) and rules.has_distinct_keys(after)
+  claim rules.keeps_history(draft.taken, before, after)
+  claim every record in draft.taken { rules.is_true_in(record, after) }
+  claim every was in before {
+    if was.valid_to is some(end) and not differs_before(end, draft.taken, before) {
+      rules.lists(after, was)
     }
+  }
+
+  tail_is_right(draft)
+  kept = before.size - draft.original.size
+  if kept == 0 {
+    prove identical(before, draft.original) and identical(after, draft.rows)
+  } else {
+    prove follows(kept, draft.original, before) and follows(kept, draft.rows, after)
+    prove is_spliced(kept, draft.original, draft.rows, before, after)
+    splice_is_unbroken(kept, draft.original, draft.rows, before, after)
+    splice_alters_only(draft.taken, kept, draft.original, draft.rows, before, after)
+    splice_forgets_no_change(kept, draft.original, draft.rows, before, after)
+    splice_has_the_records(draft.taken, kept, draft.original, draft.rows, before, after)
   }
 }

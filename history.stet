@@ -109,6 +109,22 @@ pub fn History.rows(self) -> List<Row> {
   @order.map(id => @versions.at(id))
 }
 
+pub fn History.size(self) -> Size {
+  claim result == @rows().size
+
+  @order.size
+}
+
+// Returns the version that covers a date and those after it, or all if the date is before the
+// first.
+pub fn History.rows_from(self, date: Date) -> List<Row> {
+  claim lemmas.is_tail(result, @rows())
+  claim result.size == @rows().size or result[0].valid_from <= date
+
+  first = @position_on(date) else return @rows()
+  @order[first..].map(id => @versions.at(id))
+}
+
 // Returns the facts in the order they were added.
 pub fn History.facts(self) -> List<Fact> {
   claim every fact in result { rules.points_to_its_version(fact, @rows()) }

@@ -243,7 +243,14 @@ pub spec fn can_replace(before: [Row], rows: [Row]) -> Bool {
     and (before.size == 0 or rows[0].valid_from == before[0].valid_from)
 }
 
-// So it is once `rows` are put after the first `kept` of the old versions.
+// `tail` is the last of the versions, and has one unless there are none.
+pub spec fn is_tail(tail: [Row], versions: [Row]) -> Bool {
+  tail.size <= versions.size
+    and (tail.size > 0 or versions.size == 0)
+    and identical(tail, versions[versions.size - tail.size..])
+}
+
+// The first `kept` versions and then `rows` can replace the old versions.
 pub spec fn can_follow(before: [Row], kept: Int, rows: [Row]) -> Bool {
   0 <= kept <= before.size and can_replace(before, before[..kept] + rows)
 }

@@ -371,9 +371,10 @@ fn Dimension.apply_records(edit self, records: [Record], may_split: Bool) -> Out
   proof drafts_are_started(self, entries, drafts, may_split)
   next_key = extract.fill_drafts(edit drafts, entries, @next_key) else fail :out_of_keys
   proof filled_drafts_fit(self, merged, started, drafts, next_key)
+  spec filled = drafts
   outcome = @apply_drafts(drafts, next_key)
-  proof drafts_apply_the_records(records, merged, started, drafts, old self, self, may_split)
-  proof new_keys_are_in_a_row(merged, started, drafts, old self, self, outcome)
+  proof drafts_apply_the_records(records, merged, started, filled, old self, self, may_split)
+  proof new_keys_are_in_a_row(merged, started, filled, old self, self, outcome)
   outcome
 }
 
@@ -411,21 +412,62 @@ fn Dimension.fault_of(self, record: Record, may_split: Bool) -> Refusal? {
   :inside_closed_version(row.key)
 }
 
-// Returns a draft for each member that's new or that a record differs from. Most are neither.
+// Returns a draft for each member that's new or that a record differs from. Most are neither. A
+// draft leaves out the versions that end before its member's earliest record, which can't change.
 fn Dimension.start_drafts(self, entries: [Entry]) -> Map<Text, Draft> {
   claim are_needed(self, entries, result)
 
+  first_dates = @first_dates(entries)
   var drafts = Map<Text, Draft>()
-  for at, entry in entries {
-    invariant are_needed(self, entries[..at], drafts)
-
-    natural_key = entry.record.natural_key
-    if not drafts.has(natural_key) and not @matches(entry.record) {
-      drafts[natural_key] = Draft.new(@versions_of(natural_key))
+  for natural_key, date in first_dates {
+    invariant every name: Text {
+      drafts.has(name) == (first_dates.has(name) and not _rest.has(name))
     }
+
+    invariant every name, started in drafts {
+      is_begun(started, @versions_of(name), first_dates[name])
+    }
+
+    drafts[natural_key] = @start_draft(natural_key, date)
   }
 
   drafts
+}
+
+// Returns the date of the earliest record of each member that needs a draft.
+fn Dimension.first_dates(self, entries: [Entry]) -> Map<Text, Date> {
+  claim has_differing(self, entries, result) and are_no_later(result, entries)
+
+  var dates = Map<Text, Date>()
+  for at, entry in entries {
+    invariant has_differing(self, entries[..at], dates)
+
+    natural_key = entry.record.natural_key
+    if not dates.has(natural_key) and not @matches(entry.record) {
+      dates[natural_key] = entry.record.date
+    }
+  }
+
+  // A night's records mostly share one date, and then none has to be looked up again.
+  latest = dates.values().max() else return dates
+  spec differing = dates
+  for at, entry in entries {
+    invariant every name: Text { dates.has(name) == differing.has(name) }
+    invariant are_no_later(dates, entries[..at]) and every _, date in dates { date <= latest }
+
+    if entry.record.date >= latest { continue }
+    edit date = dates.get(entry.record.natural_key) else continue
+    if entry.record.date < date { date = entry.record.date }
+  }
+
+  dates
+}
+
+fn Dimension.start_draft(self, natural_key: Str, date: Date) -> Draft {
+  claim is_begun(result, @versions_of(natural_key), date)
+
+  history = @histories.get(natural_key) else return Draft.new([])
+  Draft.new(history.rows_from(date))
 }
 
 fn Dimension.matches(self, record: Record) -> Bool {
@@ -437,34 +479,40 @@ fn Dimension.matches(self, record: Record) -> Bool {
   history.row_at(position).matches(record.values)
 }
 
-fn Dimension.apply_drafts(edit self, drafts: Map<Text, Draft>, next_key: SurrogateKey) -> Outcome {
+fn Dimension.apply_drafts(
+  edit self,
+  take drafts: Map<Text, Draft>,
+  next_key: SurrogateKey,
+) -> Outcome {
   proved require next_key >= @next_key and fit(drafts, self, next_key)
   claim @next_key == next_key and is_net(result, old self, self)
   claim every natural_key: Text {
-    is_drafted(natural_key, drafts.get(natural_key), old self, self)
+    is_drafted(natural_key, (old drafts).get(natural_key), old self, self)
   }
 
-  claim if drafts.is_empty() and next_key == old @next_key {
+  claim if (old drafts).is_empty() and next_key == old @next_key {
     rules.is_empty(result) and identical(self, old self)
   }
 
   @next_key = next_key
   var outcome = Outcome {}
   proof nothing_is_net(old self, self)
-  for natural_key, finished in drafts {
+  spec var left = (old drafts).keys()
+  for natural_key, finished in take drafts {
     invariant @next_key == next_key and is_net(outcome, old self, self)
     invariant every name: Text {
-      is_drafted(name, if _rest.has(name) { none } else { drafts.get(name) }, old self, self)
+      is_drafted(name, if left.has(name) { none } else { (old drafts).get(name) }, old self, self)
     }
 
-    invariant if drafts.is_empty() and next_key == old @next_key {
+    invariant if (old drafts).is_empty() and next_key == old @next_key {
       rules.is_empty(outcome) and identical(self, old self)
     }
 
+    spec left = left[1..]
     spec before = self
     spec so_far = outcome
-    proof draft_can_replace(natural_key, drafts, old self, self)
-    own = @replace_versions(natural_key, finished.rows)
+    proof draft_can_replace(natural_key, old drafts, old self, self)
+    own = @replace_versions(natural_key, finished)
     spec added = own
     outcome.rewritten.append(own.rewritten)
     outcome.new_rows.append(own.new_rows)
@@ -478,28 +526,26 @@ fn Dimension.apply_drafts(edit self, drafts: Map<Text, Draft>, next_key: Surroga
   outcome
 }
 
-fn Dimension.replace_versions(edit self, natural_key: Str, take versions: List<Row>) -> Outcome {
-  proved require lemmas.can_replace(@versions_of(natural_key), versions)
-  proved require rules.all_belong_to(natural_key, versions)
-  proved require every row in versions { @is_free_for(natural_key, row.key) }
-  claim lemmas.is_settled(
-    (old self).versions_of(natural_key),
-    old versions,
-    @versions_of(natural_key),
-  )
+fn Dimension.replace_versions(edit self, natural_key: Str, take finished: Draft) -> Outcome {
+  spec earlier = (old self).versions_of(natural_key)
+  spec versions = (old finished).applied_to(earlier)
+
+  proved require @can_take(natural_key, finished)
+  claim lemmas.is_settled(earlier, versions, @versions_of(natural_key))
   claim is_reported(natural_key, result, old self, self)
   claim keeps_others(natural_key, old self, self) and @next_key == old @next_key
 
   outcome = if edit @histories.get(natural_key) is some(history) {
-    history.replace_rows(kept: 0, versions)
+    kept = history.size() - finished.original.size
+    history.replace_rows(kept, finished.into_rows())
   } else {
-    @histories[natural_key] = History.of_unbroken(versions)
-    Outcome { new_rows: versions }
+    @histories[natural_key] = History.of_unbroken(finished.rows)
+    Outcome { new_rows: finished.into_rows() }
   }
 
   spec now = @histories[natural_key].rows()
   proof keys_are_owned(old self)
-  proof only_new_rows_need_owners(natural_key, old self, old versions, now, outcome)
+  proof only_new_rows_need_owners(natural_key, old self, versions, now, outcome)
   record_owner(edit @natural_keys, outcome.new_rows, natural_key)
   outcome
 }

@@ -78,6 +78,16 @@ spec fn spares_the_past(
     }
 }
 
+// The first row marks each value that it's given, since the version before it may have that one
+// too.
+spec fn marks_the_first(original: [Row], rows: [Row]) -> Bool {
+  if original.size > 0 and rows.size > 0 {
+    every name: Text {
+      rows[0].changed.has(name) or rows[0].attributes.get(name) == original[0].attributes.get(name)
+    }
+  }
+}
+
 pub spec fn differs_before(date: Date, records: [Record], rows: [Row]) -> Bool {
   any record in records { record.date < date and not rules.is_true_in(record, rows) }
 }
@@ -317,4 +327,143 @@ proof fn stays_given(taken: [Record], original: [Row], row: Row, later: Row, nam
 proof fn more_are_given(taken: [Record], more: [Record], original: [Row], row: Row, name: Text) {
   require rules.is_given(taken, original, row, name) and taken.is_prefix_of(more)
   claim rules.is_given(more, original, row, name)
+}
+
+// No version that ended before a record differed has been altered.
+spec fn keeps_ended(taken: [Record], before: [Row], after: [Row]) -> Bool {
+  every was in before {
+    if was.valid_to is some(end) and not differs_before(end, taken, before) {
+      rules.lists(after, was)
+    }
+  }
+}
+
+proof fn tail_is_right(draft: Draft) {
+  require draft.is_finished()
+  claim rules.is_unbroken(draft.rows) and rules.has_distinct_keys(draft.rows)
+  claim rules.keeps_history(draft.taken, draft.original, draft.rows)
+  claim every record in draft.taken { rules.is_true_in(record, draft.rows) }
+  claim keeps_ended(draft.taken, draft.original, draft.rows)
+}
+
+// `tail` is what comes after the first `kept` of the versions.
+spec fn follows(kept: Int, tail: [Row], versions: [Row]) -> Bool {
+  kept >= 0
+    and versions.size == kept + tail.size
+    and (every i, row in tail { identical(versions[kept + i], row) })
+    and every i in kept..versions.size { identical(versions[i], tail[i - kept]) }
+}
+
+// `after` is `before` with `rows` in place of `original`, which has some versions before it.
+spec fn is_spliced(kept: Int, original: [Row], rows: [Row], before: [Row], after: [Row]) -> Bool {
+  kept > 0
+    and original.size > 0
+    and follows(kept, original, before)
+    and follows(kept, rows, after)
+    and (every i in 0..kept { identical(after[i], before[i]) })
+    and rules.is_unbroken(before)
+    and rules.is_unbroken(rows)
+    and rows[0].valid_from == original[0].valid_from
+}
+
+proof fn splice_is_unbroken(kept: Int, original: [Row], rows: [Row], before: [Row], after: [Row]) {
+  require is_spliced(kept, original, rows, before, after) and rules.keeps_versions(original, rows)
+  require rules.has_distinct_keys(before) and rules.has_distinct_keys(rows)
+  require every i in 0..kept { not rules.has_key(rows, before[i].key) }
+  claim rules.is_unbroken(after) and rules.has_distinct_keys(after)
+  claim rules.keeps_versions(before, after)
+}
+
+proof fn splice_alters_only(
+  taken: [Record],
+  kept: Int,
+  original: [Row],
+  rows: [Row],
+  before: [Row],
+  after: [Row],
+) {
+  require is_spliced(kept, original, rows, before, after)
+    and rules.alters_only(taken, original, rows)
+  require every record in taken { rules.is_true_in(record, rows) }
+  claim rules.alters_only(taken, before, after)
+
+  lemmas.unbroken_rows_never_overlap(before)
+  lemmas.unbroken_rows_never_overlap(rows)
+  prove every record in taken { before[kept].valid_from <= record.date }
+  prove every i in kept + 1..before.size {
+    every name: Text {
+      rules.changes_at(before, i, name) == rules.changes_at(original, i - kept, name)
+    }
+  }
+
+  prove every row in rows {
+    every name: Text {
+      if rules.is_given(taken, original, row, name) { rules.is_given(taken, before, row, name) }
+    }
+  }
+
+  prove every i in 0..after.size {
+    every j in 0..before.size {
+      if rules.is_true_on(before[j], after[i].valid_from) {
+        if i < kept { j == i } else { j >= kept }
+      }
+    }
+  }
+}
+
+proof fn splice_forgets_no_change(
+  kept: Int,
+  original: [Row],
+  rows: [Row],
+  before: [Row],
+  after: [Row],
+) {
+  require is_spliced(kept, original, rows, before, after) and rules.is_unbroken(after)
+  require rules.forgets_no_change(original, rows) and marks_the_first(original, rows)
+  claim rules.forgets_no_change(before, after)
+
+  lemmas.unbroken_rows_never_overlap(before)
+  lemmas.unbroken_rows_never_overlap(after)
+  prove every j in 0..before.size {
+    every i in 0..after.size {
+      every name: Text {
+        if after[i].valid_from == before[j].valid_from and rules.changes_at(before, j, name) {
+          rules.changes_at(after, i, name)
+        }
+      }
+    }
+  } by {
+    if j < kept {
+      prove i == j
+    } else if j == kept {
+      prove i == kept
+      prove if rules.changes_at(original, 0, name) { rules.changes_at(rows, 0, name) }
+    } else {
+      prove i > kept and rules.changes_at(original, j - kept, name)
+      prove rules.changes_at(rows, i - kept, name)
+    }
+  }
+}
+
+proof fn splice_has_the_records(
+  taken: [Record],
+  kept: Int,
+  original: [Row],
+  rows: [Row],
+  before: [Row],
+  after: [Row],
+) {
+  require is_spliced(kept, original, rows, before, after) and keeps_ended(taken, original, rows)
+  require every record in taken { rules.is_true_in(record, rows) }
+  claim every record in taken { rules.is_true_in(record, after) }
+  claim keeps_ended(taken, before, after)
+
+  lemmas.unbroken_rows_never_overlap(before)
+  lemmas.unbroken_rows_never_overlap(rows)
+  prove every record in taken { before[kept].valid_from <= record.date }
+  prove every record in taken {
+    if rules.is_true_in(record, before) { rules.is_true_in(record, original) }
+  }
+
+  prove every row in rows { rules.lists(after, row) }
 }

@@ -54,18 +54,60 @@ spec fn Dimension.agrees_with(self, entry: Entry) -> Bool {
   rules.is_true_in(entry.record, @versions_of(entry.record.natural_key))
 }
 
+// Just the members that an entry differs from have dates.
+spec fn has_differing(dimension: Dimension, entries: [Entry], dates: Map<Text, Date>) -> Bool {
+  (every entry in entries {
+    dates.has(entry.record.natural_key) or dimension.agrees_with(entry)
+  })
+    and every natural_key, _ in dates {
+      any entry in entries {
+        entry.record.natural_key == natural_key and not dimension.agrees_with(entry)
+      }
+    }
+}
+
+spec fn are_no_later(dates: Map<Text, Date>, entries: [Entry]) -> Bool {
+  every entry in entries {
+    if dates.get(entry.record.natural_key) is some(date) { date <= entry.record.date }
+  }
+}
+
+// The draft has taken nothing yet, and leaves out no version that covers `date` or a later day.
+spec fn is_begun(started: Draft, versions: [Row], date: Date) -> Bool {
+  lemmas.is_tail(started.original, versions)
+    and identical(started.rows, started.original.first_items(1))
+    and started.taken.is_empty()
+    and (started.original.size == versions.size or started.original[0].valid_from <= date)
+}
+
 // Just the members that an entry differs from have drafts, which start from their versions.
 spec fn are_needed(dimension: Dimension, entries: [Entry], drafts: Map<Text, Draft>) -> Bool {
   (every entry in entries {
-    drafts.has(entry.record.natural_key) or dimension.agrees_with(entry)
+    if drafts.get(entry.record.natural_key) is some(started) {
+      is_begun(started, dimension.versions_of(entry.record.natural_key), entry.record.date)
+    } else {
+      dimension.agrees_with(entry)
+    }
   })
-    and every natural_key, started in drafts {
-      identical(started.original, dimension.versions_of(natural_key))
-        and identical(started.rows, started.original.first_items(1))
-        and started.taken.is_empty()
-        and any entry in entries {
-          entry.record.natural_key == natural_key and not dimension.agrees_with(entry)
-        }
+    and every natural_key, _ in drafts {
+      any entry in entries {
+        entry.record.natural_key == natural_key and not dimension.agrees_with(entry)
+      }
+    }
+}
+
+// The finished draft gives its member a whole history.
+spec fn Dimension.is_completed_by(self, natural_key: Text, finished: Draft) -> Bool {
+  versions = @versions_of(natural_key)
+  finished.original.size <= versions.size
+    and lemmas.can_replace(versions, finished.applied_to(versions))
+    and rules.all_belong_to(natural_key, finished.applied_to(versions))
+}
+
+spec fn Dimension.can_take(self, natural_key: Text, finished: Draft) -> Bool {
+  @is_completed_by(natural_key, finished)
+    and every row in finished.applied_to(@versions_of(natural_key)) {
+      @is_free_for(natural_key, row.key)
     }
 }
 
@@ -73,15 +115,13 @@ spec fn are_needed(dimension: Dimension, entries: [Entry], drafts: Map<Text, Dra
 spec fn fit(drafts: Map<Text, Draft>, dimension: Dimension, next_key: SurrogateKey) -> Bool {
   opaque
   every natural_key, finished in drafts {
-    lemmas.can_replace(dimension.versions_of(natural_key), finished.rows)
-      and rules.all_belong_to(natural_key, finished.rows)
-      and every row in finished.rows {
-        row.key < next_key and every name: Text {
-          name == natural_key
-            or not (rules.has_key(dimension.versions_of(name), row.key)
-              or (drafts.get(name) is some(other) and rules.has_key(other.rows, row.key)))
-        }
+    dimension.is_completed_by(natural_key, finished) and every row in finished.rows {
+      row.key < next_key and every name: Text {
+        name == natural_key
+          or not (rules.has_key(dimension.versions_of(name), row.key)
+            or (drafts.get(name) is some(other) and rules.has_key(other.rows, row.key)))
       }
+    }
   }
 }
 
@@ -101,7 +141,7 @@ spec fn is_drafted(
   if applied is some(finished) {
     lemmas.is_settled(
       before.versions_of(natural_key),
-      finished.rows,
+      finished.applied_to(before.versions_of(natural_key)),
       after.versions_of(natural_key),
     )
   } else {
@@ -239,6 +279,33 @@ proof fn drafts_are_started(
   }
 }
 
+spec fn are_of(dimension: Dimension, drafts: Map<Text, Draft>) -> Bool {
+  every natural_key, finished in drafts { finished.is_of(dimension.versions_of(natural_key)) }
+}
+
+proof fn drafts_are_of_their_members(
+  dimension: Dimension,
+  entries: [Entry],
+  started: Map<Text, Draft>,
+  drafts: Map<Text, Draft>,
+  next_key: SurrogateKey,
+) {
+  require are_needed(dimension, entries, started) and extract.are_filled(entries, started, drafts)
+  require extract.share_keys(drafts, dimension.next_key, next_key)
+  claim are_of(dimension, drafts)
+
+  keys_are_owned(dimension)
+  prove every natural_key, finished in drafts {
+    finished.is_of(dimension.versions_of(natural_key))
+  } by {
+    versions = dimension.versions_of(natural_key)
+    prove lemmas.is_tail(finished.original, versions)
+    prove every i in 0..versions.size - finished.original.size {
+      versions[i].key < dimension.next_key and not rules.has_key(finished.original, versions[i].key)
+    }
+  }
+}
+
 proof fn filled_drafts_fit(
   dimension: Dimension,
   entries: [Entry],
@@ -249,17 +316,19 @@ proof fn filled_drafts_fit(
   require are_needed(dimension, entries, started) and extract.are_filled(entries, started, drafts)
   require extract.share_keys(drafts, dimension.next_key, next_key)
   claim next_key >= dimension.next_key and fit(drafts, dimension, next_key)
-  claim started.is_empty() == drafts.is_empty()
+  claim started.is_empty() == drafts.is_empty() and are_of(dimension, drafts)
 
+  drafts_are_of_their_members(dimension, entries, started, drafts, next_key)
   prove every natural_key, finished in drafts {
-    identical(finished.original, dimension.versions_of(natural_key))
-      and lemmas.can_replace(finished.original, finished.rows)
-      and rules.all_belong_to(natural_key, finished.rows)
+    dimension.is_completed_by(natural_key, finished)
   } by {
-    draft.is_right(finished)
+    draft.is_right(finished, dimension.versions_of(natural_key))
   }
 
   keys_are_owned(dimension)
+  prove every natural_key, finished in drafts {
+    every row in finished.original { dimension.natural_keys.get(row.key) == natural_key }
+  }
 
   prove every _, finished in drafts {
     every row in finished.rows { finished.has_key(row.key) }
@@ -278,17 +347,19 @@ proof fn draft_can_replace(
     is_untouched(name, before, now) or is_drafted(name, drafts.get(name), before, now)
   }
 
-  spec versions = drafts[natural_key].rows
-  claim lemmas.can_replace(now.versions_of(natural_key), versions)
-  claim rules.all_belong_to(natural_key, versions)
-  claim every row in versions { now.is_free_for(natural_key, row.key) }
+  claim now.can_take(natural_key, drafts[natural_key])
 
+  keys_are_owned(now)
+  prove identical(now.versions_of(natural_key), before.versions_of(natural_key))
+  prove every row in now.versions_of(natural_key) { now.is_free_for(natural_key, row.key) }
   prove every name: Text {
     every row in now.versions_of(name) {
       rules.has_key(before.versions_of(name), row.key)
         or (drafts.get(name) is some(other) and rules.has_key(other.rows, row.key))
     }
   }
+
+  prove every row in drafts[natural_key].rows { now.is_free_for(natural_key, row.key) }
 }
 
 // A member's keys were all its own already, but for those of the new rows, which were nobody's.
@@ -440,6 +511,7 @@ proof fn drafts_apply_the_records(
 ) {
   require extract.are_merged(records, entries) and are_faultless(before, entries, may_split)
   require are_needed(before, entries, started) and extract.are_filled(entries, started, drafts)
+  require are_of(before, drafts)
   require every name: Text { is_drafted(name, drafts.get(name), before, after) }
   claim after.has_taken(records)
   claim keeps_histories(records, before, after)
@@ -456,7 +528,15 @@ proof fn drafts_apply_the_records(
     )
   } by {
     if drafts.get(name) is some(finished) {
-      drafted_member_is_right(name, records, entries, finished, after.versions_of(name), may_split)
+      drafted_member_is_right(
+        name,
+        records,
+        entries,
+        finished,
+        before.versions_of(name),
+        after.versions_of(name),
+        may_split,
+      )
     } else {
       other_member_is_right(name, records, entries, before.versions_of(name), may_split)
     }
@@ -506,12 +586,15 @@ proof fn drafted_member_is_right(
   records: [Record],
   entries: [Entry],
   finished: Draft,
+  before: [Row],
   after: [Row],
   may_split: Bool,
 ) {
-  spec before = finished.original
+  spec drafted = finished.applied_to(before)
 
-  require finished.is_finished() and lemmas.is_settled(before, finished.rows, after)
+  require finished.is_finished()
+    and finished.is_of(before)
+    and lemmas.is_settled(before, drafted, after)
   require extract.are_merged(records, entries)
   require extract.has_records_of(natural_key, entries, finished.taken)
   require every entry in entries {
@@ -523,9 +606,9 @@ proof fn drafted_member_is_right(
 
   claim is_member_right(natural_key, records, entries, before, after, may_split)
 
-  draft.is_right(finished)
+  draft.is_right(finished, before)
   prove every record in finished.taken { has_values_from(records, record) }
-  settling_keeps_history(finished.taken, records, before, finished.rows, after)
+  settling_keeps_history(finished.taken, records, before, drafted, after)
   if not may_split and before.size > 0 {
     prove every record in finished.taken {
       every reason: Refusal { not is_against(reason, record, before, may_split) }
@@ -632,13 +715,17 @@ proof fn new_keys_are_in_a_row(
   require is_net(outcome, before, after)
   claim has_keys_between(before.next_key, after.next_key, outcome.new_rows)
 
+  keys_are_owned(before)
   prove every name, finished in drafts {
-    identical(finished.original, before.versions_of(name)) and every key: SurrogateKey {
-      rules.has_key(after.versions_of(name), key) == rules.has_key(finished.rows, key)
-    }
+    lemmas.is_tail(finished.original, before.versions_of(name))
   }
 
-  keys_are_owned(before)
+  prove every name, finished in drafts {
+    has_keys_from(finished, before.versions_of(name), after.versions_of(name))
+  } by {
+    drafted_keys_are_kept(finished, before.versions_of(name), after.versions_of(name))
+  }
+
   prove every row in outcome.rewritten { row.key < before.next_key }
   prove every row in outcome.new_rows { drafts.has(row.natural_key) }
   prove every row in outcome.new_rows { before.next_key <= row.key < after.next_key }
@@ -646,5 +733,29 @@ proof fn new_keys_are_in_a_row(
     every row in after.versions_of(name) {
       row.key < before.next_key or rules.lists(outcome.new_rows, row)
     }
+  }
+}
+
+// A member ends up with all its draft's keys, and has no others but those that it had.
+spec fn has_keys_from(finished: Draft, before: [Row], after: [Row]) -> Bool {
+  every key: SurrogateKey {
+    (if rules.has_key(finished.original, key) { rules.has_key(before, key) })
+      and (if rules.has_key(finished.rows, key) { rules.has_key(after, key) })
+      and (if rules.has_key(after, key) {
+        rules.has_key(before, key) or rules.has_key(finished.rows, key)
+      })
+  }
+}
+
+proof fn drafted_keys_are_kept(finished: Draft, before: [Row], after: [Row]) {
+  spec drafted = finished.applied_to(before)
+
+  require lemmas.is_tail(finished.original, before) and lemmas.is_settled(before, drafted, after)
+
+  claim has_keys_from(finished, before, after)
+
+  prove every i, row in drafted { after[i].key == row.key }
+  prove every i, row in finished.rows {
+    after[before.size - finished.original.size + i].key == row.key
   }
 }
