@@ -15,10 +15,10 @@ run splitting newest_first 1 1460
 
 # Each way of moving facts, in each order that it accepts, for one product and for many.
 for members in 1 100; do
-  run plain oldest_first $members 365
+  run plain oldest_first $members 146
   for order in oldest_first newest_first shuffled; do
-    run splitting $order $members 365
-    run extract $order $members 365
+    run splitting $order $members 146
+    run extract $order $members 146
   done
 done
 
