@@ -58,7 +58,6 @@ pub fn Draft.add(edit self, record: Record, new_key: SurrogateKey) -> Bool {
   }
 
   while @reached < @original.size and @original[@reached].valid_from <= record.date {
-    invariant @is_ready_for(record) and @rows.size > 0
     invariant every key: SurrogateKey { @has_key(key) == (old self).has_key(key) }
 
     @advance()
@@ -228,8 +227,6 @@ pub proof fn is_right(draft: Draft, before: [Row]) {
   if kept == 0 {
     prove identical(before, draft.original) and identical(after, draft.rows)
   } else {
-    prove follows(kept, draft.original, before) and follows(kept, draft.rows, after)
-    prove is_spliced(kept, draft.original, draft.rows, before, after)
     splice_is_unbroken(kept, draft.original, draft.rows, before, after)
     splice_alters_only(draft.taken, kept, draft.original, draft.rows, before, after)
     splice_forgets_no_change(kept, draft.original, draft.rows, before, after)

@@ -494,7 +494,6 @@ fn History.put_rows(edit self, kept: Size, take rows: List<Row>) -> List<Reassig
 fn History.version_from(self, date: Date) -> Id<Row>? {
   claim is_version_from(self, date, result)
 
-  proof lemmas.unbroken_rows_never_overlap(@rows())
   id = @order[try @position_on(date)]
   if @versions.at(id).valid_from == date { id } else { none }
 }

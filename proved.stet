@@ -223,8 +223,5 @@ pub proof fn an_earlier_start_keeps_every_day(
       and now[kept].key == earlier[at].key
       and identical(now[kept].attributes, earlier[at].attributes)
     lemmas.unbroken_rows_never_overlap(earlier)
-    lemmas.unbroken_rows_never_overlap(now)
-    prove every i, was in earlier { i == at or not rules.is_true_on(was, day) }
-    prove every i, row in now { i == kept or not rules.is_true_on(row, day) }
   }
 }

@@ -208,8 +208,6 @@ pub fn Dimension.start_earlier(edit self, natural_key: Str, date: Date) -> Outco
   prove every i in 1..history.rows().size { identical(history.rows()[i], versions[i - 1]) }
   prove every i in 0..history.rows().size {
     @natural_keys.get(history.rows()[i].key) == natural_key
-  } by {
-    cases i == 0
   }
 
   Outcome { new_rows: [front] }
@@ -407,7 +405,6 @@ fn Dimension.fault_of(self, record: Record, may_split: Bool) -> Refusal? {
     history.position_on(record.date) else return :before_first_version(history.row_at(0).valid_from)
 
   row = history.row_at(position)
-  prove identical(@versions_of(record.natural_key)[position], row)
   if may_split or not row.is_closed() or row.matches(record.values) { return none }
   :inside_closed_version(row.key)
 }
@@ -499,13 +496,10 @@ fn Dimension.apply_drafts(
   proof nothing_is_net(old self, self)
   spec var left = (old drafts).keys()
   for natural_key, finished in take drafts {
+    // The outcome is net for the members that are done, and those that are left are untouched.
     invariant @next_key == next_key and is_net(outcome, old self, self)
     invariant every name: Text {
       is_drafted(name, if left.has(name) { none } else { (old drafts).get(name) }, old self, self)
-    }
-
-    invariant if (old drafts).is_empty() and next_key == old @next_key {
-      rules.is_empty(outcome) and identical(self, old self)
     }
 
     spec left = left[1..]

@@ -120,7 +120,6 @@ proof fn change_is_shown(change: Change, before: [Row], after: [Row], name: Text
   claim rules.changes_on(after, change.date, name)
   claim rules.has_value_on(after, change.date, name, change.values[name])
 
-  rows_remember(change, before, after, change.date, name)
   if before.find_where(row => rules.is_true_on(row, change.date)) is some(first) {
     step_is_at(first, name, change, before, after)
   }

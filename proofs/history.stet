@@ -88,7 +88,6 @@ proof fn old_ids_can_be_reused(history: History, kept: Int, rows: [Row], ids: [I
 
   whole = history.rows()[..kept] + rows
   lemmas.unbroken_rows_never_overlap(whole)
-  prove every i, row in rows { identical(whole[kept + i], row) }
   prove every i in 0..kept { identical(whole[i], history.versions.at(history.order[i])) }
   prove every j in 0..rows.size {
     every i in 0..j { rows[i].valid_from < rows[j].valid_from }
@@ -144,8 +143,6 @@ proof fn written_rows_follow(
           is some(at) {
         prove is_version_from(before, was.valid_from, ids[at])
         prove ids[at] == before.order[i]
-        prove order[kept + at] == before.order[i]
-          and identical(versions.get(order[kept + at]), some(rows[at]))
       }
     }
   }

@@ -358,8 +358,6 @@ proof fn draft_can_replace(
         or (drafts.get(name) is some(other) and rules.has_key(other.rows, row.key))
     }
   }
-
-  prove every row in drafts[natural_key].rows { now.is_free_for(natural_key, row.key) }
 }
 
 // A member's keys were all its own already, but for those of the new rows, which were nobody's.
@@ -610,10 +608,6 @@ proof fn drafted_member_is_right(
   prove every record in finished.taken { has_values_from(records, record) }
   settling_keeps_history(finished.taken, records, before, drafted, after)
   if not may_split and before.size > 0 {
-    prove every record in finished.taken {
-      every reason: Refusal { not is_against(reason, record, before, may_split) }
-    }
-
     prove every was in before {
       if was.valid_to is some(end) { not draft.differs_before(end, finished.taken, before) }
     } by {
@@ -755,7 +749,4 @@ proof fn drafted_keys_are_kept(finished: Draft, before: [Row], after: [Row]) {
   claim has_keys_from(finished, before, after)
 
   prove every i, row in drafted { after[i].key == row.key }
-  prove every i, row in finished.rows {
-    after[before.size - finished.original.size + i].key == row.key
-  }
 }

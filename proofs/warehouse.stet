@@ -258,7 +258,6 @@ proof fn started_row_can_be_written(
 
   keys_are_below_next(table, before)
   prove has_just(table, natural_key, before.versions_of(natural_key))
-  prove every name: Text { after.facts_of(name) == before.facts_of(name) }
 }
 
 proof fn started_rows_match(
@@ -313,8 +312,6 @@ proof fn front_row_matches(
   require has_just(table, natural_key, before) and rules.has_distinct_keys(after)
   require rules.is_behind_one(before, after) and is_written(table, written, [after[0]])
   claim has_just(written, natural_key, after)
-
-  prove every i in 1..after.size { identical(after[i], before[i - 1]) }
 }
 
 proof fn same_facts_match(table: FactTable, before: Dimension, after: Dimension) {
