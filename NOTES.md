@@ -22,7 +22,8 @@ None.
     by it.
 13. Memory follows the rows and facts that are held, however often facts have moved.
 14. A change or an extract spends time only on the facts of the versions that it cuts, and none on the
-    versions before a member's earliest change or record.
+    versions before a member's earliest change or record. Compacting for rule 13 is the exception, and
+    costs in proportion to the moves that were made.
 
 Rules 1 to 8 hold for an extract and for `start_earlier` as they do for a change. For rule 6, the
 values that a member was first given aren't changes.
