@@ -23,9 +23,9 @@ test "records that match do nothing, and NULL matches a missing attribute" {
 test "just the differences are applied, and each is carried up to that attribute's next change" {
   records = [record("ann", "03-10", [("region", "North"), ("tier", "basic")])]
   expect drafted(ann_rows(), records) == [
-    version(1, "01-01", "03-10", "East"),
-    changing(version(10, "03-10", "04-01", "North"), ["region"]),
-    version(2, "04-01", "07-01", "North", "gold"),
+    version("ann", 1, "01-01", "03-10", "East", "basic"),
+    changing(version("ann", 10, "03-10", "04-01", "North", "basic"), ["region"]),
+    version("ann", 2, "04-01", "07-01", "North", "gold"),
     ann_rows()[2],
   ]
 }
@@ -56,7 +56,7 @@ test "a new member starts with its earliest record" {
   ]
 
   expect drafted([], records) == [
-    version(10, "02-01", "03-01", "East"),
-    changing(version(11, "03-01", none, "West"), ["region"]),
+    version("ann", 10, "02-01", "03-01", "East", "basic"),
+    changing(version("ann", 11, "03-01", none, "West", "basic"), ["region"]),
   ]
 }

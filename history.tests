@@ -6,10 +6,10 @@ test "replacing the rows lists each different version once, and moves each fact 
     history.add_fact(sale)
   }
 
-  shortened = version(3, "07-01", "08-01", "West", "gold")
+  shortened = version("ann", 3, "07-01", "08-01", "West", "gold")
   new_rows: List<Row> = [
-    version(10, "08-01", "09-01", "North"),
-    version(11, "09-01", none, "South"),
+    version("ann", 10, "08-01", "09-01", "North", "basic"),
+    version("ann", 11, "09-01", none, "South", "basic"),
   ]
   rows = ann_rows()[..2] + [shortened] + new_rows
   kept = each(0..=2)

@@ -5,8 +5,8 @@ test "the proved loader follows a dimension through each kind of call" {
   var warehouse = Warehouse { rows: Map.of(ann_rows(), row => (row.key, row)), facts: Map() }
   var dimension = warehouse.load(key(10))
   warehouse.add_fact(edit dimension, fact(1, "03-20", 1))
-  warehouse.apply(edit dimension, change("03-10", "region", "North"), may_split: true)
-  warehouse.apply(edit dimension, change("08-01", "tier", none), may_split: false)
+  warehouse.apply(edit dimension, change("ann", "03-10", "region", "North"), may_split: true)
+  warehouse.apply(edit dimension, change("ann", "08-01", "tier", none), may_split: false)
   warehouse.add_member(edit dimension, "bob", day("09-01"), Map())
 
   rows = warehouse.rows.values().sorted_by(row => row.valid_from)
@@ -40,8 +40,7 @@ test "the proved loader follows a dimension through an earlier start" {
   expect warehouse.rows[key(10)].valid_from == day("07-20")
   expect warehouse.facts.values() == [fact(1, "07-20", 10)]
 
-  south = Change { ..change("08-01", "region", "South"), natural_key: "bob" }
-  warehouse.apply(edit dimension, south, may_split: false)
+  warehouse.apply(edit dimension, change("bob", "08-01", "region", "South"), may_split: false)
   warehouse.start_earlier(edit dimension, "bob", day("07-10"))
   expect warehouse.rows.size == 6
   for row in dimension.versions_of("bob") { expect warehouse.rows[row.key] == row }

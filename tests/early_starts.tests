@@ -1,35 +1,21 @@
-import splitter { Change, Dimension, Fact, FactId, Fault, Outcome, Row }
-import time { Date }
-import ./helpers { change, changing, day, fact, key, moved, record, version }
-
-fn row(natural_key: Str, number: Int, from: Str, to: Str?, region: Str) -> Row {
-  attributes = Map<Text, Text>.of_pairs([("region", region)])
-  Row { ..version(number, from, to, region), natural_key, attributes }
+import splitter { Dimension, Fault, Outcome, Row }
+import ./helpers {
+  change, changing, day, east_then_west, fact, key, loaded, moved, record, tables_of, version,
 }
 
-fn ann_rows() -> List<Row> {
-  [row("ann", 1, "01-01", "06-01", "East"), row("ann", 2, "06-01", none, "West")]
-}
-
-fn bob_from(date: Str) -> Row { row("bob", 3, date, none, "North") }
-
-fn move_bob(date: Str, region: Str) -> Change {
-  Change { ..change(date, "region", region), natural_key: "bob" }
-}
+fn bob_from(date: Str) -> Row { version("bob", 3, date, none, "North") }
 
 // Ann's first version is closed, and Bob's is open.
 fn customers(next_key: Int = 4) -> Dimension {
-  var dimension = Dimension.load(ann_rows() + [bob_from("08-01")], key(next_key))
-  dimension.add_fact(fact(501, "03-20", 1))
-  dimension.add_fact(fact(601, "08-20", 3))
-  dimension
+  sales = [fact(501, "03-20", 1), fact(601, "08-20", 3)]
+  loaded(east_then_west() + [bob_from("08-01")], key(next_key), sales)
 }
 
 // Bob has just this version, and all else is as `customers` made it.
 fn has_bob_as(dimension: Dimension, bob: Row, next_key: Int = 4) -> Bool {
   dimension.versions_of("bob") == [bob]
     and dimension.facts_of("bob") == [fact(601, "08-20", 3)]
-    and dimension.versions_of("ann") == ann_rows()
+    and dimension.versions_of("ann") == east_then_west()
     and dimension.facts_of("ann") == [fact(501, "03-20", 1)]
     and dimension.versions_of("cy").is_empty()
     and dimension.next_key == key(next_key)
@@ -64,9 +50,9 @@ test "a member can start earlier more than once, but never later" {
     expect has_bob_as(dimension, bob_from("07-20"))
   }
 
-  leap_day = Date { year: 2024, month: 2, day: 29 }
-  bob = Row { ..bob_from("07-20"), valid_from: leap_day }
-  expect dimension.start_earlier("bob", leap_day) == Outcome { rewritten: [bob] }
+  leap_day = "2024-02-29"
+  bob = bob_from(leap_day)
+  expect dimension.start_earlier("bob", day(leap_day)) == Outcome { rewritten: [bob] }
   expect has_bob_as(dimension, bob)
 }
 
@@ -80,10 +66,11 @@ test "a change in the added days cuts the version, and one before them is refuse
   var dimension = customers()
   _ = dimension.start_earlier("bob", day("07-20"))
   dimension.add_fact(fact(602, "07-20", 3))
-  expect dimension.apply(move_bob("07-19", "South")) fails :before_first_version(day("07-20"))
-  expect dimension.apply(move_bob("07-25", "South")) == Outcome {
-    rewritten: [row("bob", 3, "07-20", "07-25", "North")],
-    new_rows: [changing(row("bob", 4, "07-25", none, "South"), ["region"])],
+  early = change("bob", "07-19", "region", "South")
+  expect dimension.apply(early) fails :before_first_version(day("07-20"))
+  expect dimension.apply(change("bob", "07-25", "region", "South")) == Outcome {
+    rewritten: [version("bob", 3, "07-20", "07-25", "North")],
+    new_rows: [changing(version("bob", 4, "07-25", none, "South"), ["region"])],
     reassigned: [moved(601, 3, 4)],
   }
 }
@@ -104,21 +91,14 @@ test "an extract goes by the new first day" {
   expect dimension.apply_extract([earlier]) fails :at_fault(too_early("07-20"))
 }
 
-fn reloaded(dimension: Dimension) -> Dimension {
-  rows = dimension.versions_of("ann") + dimension.versions_of("bob")
-  var again = Dimension.load(rows, dimension.next_key)
-  for sale in dimension.facts_of("ann") + dimension.facts_of("bob") { again.add_fact(sale) }
-  again
-}
-
 test "a change on the old first day stays there, and stops an older record or correction" {
   var dimension = customers()
-  _ = dimension.apply(move_bob("08-01", "West"))
-  west = changing(row("bob", 3, "08-01", none, "West"), ["region"])
-  front = row("bob", 4, "07-20", "08-01", "West")
+  _ = dimension.apply(change("bob", "08-01", "region", "West"))
+  west = changing(version("bob", 3, "08-01", none, "West"), ["region"])
+  front = version("bob", 4, "07-20", "08-01", "West")
   expect dimension.start_earlier("bob", day("07-20")) == Outcome { new_rows: [front] }
   expect dimension.versions_of("bob") == [front, west] and dimension.next_key == key(5)
-  if each(false, true) { dimension = reloaded(dimension) }
+  if each(false, true) { dimension = tables_of(dimension).load() }
 
   outcome = if each(false, true) {
     south = record("bob", "07-25", [("region", "South")])
@@ -126,59 +106,52 @@ test "a change on the old first day stays there, and stops an older record or co
     expect dimension.apply_extract([south]) fails :at_fault(faults)
     dimension.apply_extract_splitting_closed([south])
   } else {
-    expect dimension.apply(move_bob("07-25", "South")) fails :inside_closed_version(key(4))
-    dimension.apply_splitting_closed(move_bob("07-25", "South"))
+    south = change("bob", "07-25", "region", "South")
+    expect dimension.apply(south) fails :inside_closed_version(key(4))
+    dimension.apply_splitting_closed(south)
   }
 
   expect outcome == Outcome {
-    rewritten: [row("bob", 4, "07-20", "07-25", "West")],
-    new_rows: [changing(row("bob", 5, "07-25", "08-01", "South"), ["region"])],
+    rewritten: [version("bob", 4, "07-20", "07-25", "West")],
+    new_rows: [changing(version("bob", 5, "07-25", "08-01", "South"), ["region"])],
   }
 
   expect dimension.versions_of("bob") == outcome.rewritten + outcome.new_rows + [west]
   expect dimension.facts_of("bob") == [fact(601, "08-20", 3)]
 }
 
-fn december(day_of_month: Int) -> Date {
-  Date.of(2025, 12, day_of_month) else panic("December has no such day")
-}
-
-fn ann_between(number: Int, from: Date, to: Date, region: Str) -> Row {
-  Row { ..row("ann", number, "01-01", none, region), valid_from: from, valid_to: to }
-}
-
 test "a closed first version stays as it is, and a new one goes in front" {
   var dimension = customers()
-  front = ann_between(4, december(20), day("01-01"), "East")
-  expect dimension.start_earlier("ann", december(20)) == Outcome { new_rows: [front] }
-  expect dimension.versions_of("ann") == [front] + ann_rows() and dimension.next_key == key(5)
+  front = version("ann", 4, "2025-12-20", "01-01", "East")
+  expect dimension.start_earlier("ann", day("2025-12-20")) == Outcome { new_rows: [front] }
+  expect dimension.versions_of("ann") == [front] + east_then_west() and dimension.next_key == key(5)
   expect dimension.facts_of("ann") == [fact(501, "03-20", 1)]
-  expect dimension.key_on("ann", december(20)) == key(4)
-  dimension.add_fact(Fact { id: FactId(502), date: december(20), key: key(4) })
+  expect dimension.key_on("ann", day("2025-12-20")) == key(4)
+  dimension.add_fact(fact(502, "2025-12-20", 4))
 
-  for covered in [20, 25] {
-    expect dimension.start_earlier("ann", december(covered)) == Outcome {}
+  for covered in ["2025-12-20", "2025-12-25"] {
+    expect dimension.start_earlier("ann", day(covered)) == Outcome {}
   }
 
-  expect dimension.start_earlier("ann", december(1))
-    == Outcome { new_rows: [ann_between(5, december(1), december(20), "East")] }
+  expect dimension.start_earlier("ann", day("2025-12-01"))
+    == Outcome { new_rows: [version("ann", 5, "2025-12-01", "2025-12-20", "East")] }
 }
 
 test "a correction in the added days is carried past the values that a member was first given" {
   var dimension = customers()
-  _ = dimension.start_earlier("ann", december(20))
-  dimension.add_fact(Fact { id: FactId(502), date: december(28), key: key(4) })
-  north = Change { ..change("01-01", "region", "North"), date: december(25) }
+  _ = dimension.start_earlier("ann", day("2025-12-20"))
+  dimension.add_fact(fact(502, "2025-12-28", 4))
+  north = change("ann", "2025-12-25", "region", "North")
   expect dimension.apply_splitting_closed(north) == Outcome {
     rewritten: [
-      ann_between(4, december(20), december(25), "East"),
-      row("ann", 1, "01-01", "06-01", "North"),
+      version("ann", 4, "2025-12-20", "2025-12-25", "East"),
+      version("ann", 1, "01-01", "06-01", "North"),
     ],
-    new_rows: [changing(ann_between(5, december(25), day("01-01"), "North"), ["region"])],
+    new_rows: [changing(version("ann", 5, "2025-12-25", "01-01", "North"), ["region"])],
     reassigned: [moved(502, 4, 5)],
   }
 
-  expect dimension.versions_of("ann").last() == ann_rows()[1]
+  expect dimension.versions_of("ann").last() == east_then_west()[1]
 }
 
 test "a member that an extract brought in with two versions can take an early sale" {
@@ -189,14 +162,14 @@ test "a member that an extract brought in with two versions can take an early sa
   ]
   expect dimension.apply_extract(records).new_rows.map(added => added.key) == [key(4), key(5)]
   expect dimension.start_earlier("cy", day("07-20"))
-    == Outcome { new_rows: [row("cy", 6, "07-20", "08-01", "North")] }
+    == Outcome { new_rows: [version("cy", 6, "07-20", "08-01", "North")] }
   dimension.add_fact(fact(701, "07-20", 6))
   expect dimension.facts_of("cy") == [fact(701, "07-20", 6)]
 }
 
 test "when no keys are left, only a start that needs a new version is refused" {
   var dimension = customers(next_key: Int.max_value())
-  expect dimension.start_earlier("ann", december(20)) fails :out_of_keys
+  expect dimension.start_earlier("ann", day("2025-12-20")) fails :out_of_keys
   expect dimension.start_earlier("ann", day("03-01")) == Outcome {}
   expect has_bob_as(dimension, bob_from("08-01"), next_key: Int.max_value())
   expect dimension.start_earlier("bob", day("07-20")) == Outcome { rewritten: [bob_from("07-20")] }
@@ -205,7 +178,7 @@ test "when no keys are left, only a start that needs a new version is refused" {
 
 test "the last key can go to a version in front" {
   var dimension = customers(next_key: Int.max_value() - 1)
-  expect dimension.start_earlier("ann", december(20))
-    == Outcome { new_rows: [ann_between(Int.max_value() - 1, december(20), day("01-01"), "East")] }
-  expect dimension.start_earlier("ann", december(19)) fails :out_of_keys
+  expect dimension.start_earlier("ann", day("2025-12-20"))
+    == Outcome { new_rows: [version("ann", Int.max_value() - 1, "2025-12-20", "01-01", "East")] }
+  expect dimension.start_earlier("ann", day("2025-12-19")) fails :out_of_keys
 }

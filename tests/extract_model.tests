@@ -4,15 +4,14 @@
 import splitter {
   Change, Dimension, Fact, FactId, Fault, Outcome, Reassignment, Record, Refusal, Row,
 }
-import ./helpers { ann, day, key }
+import ./helpers { DrawnValue, Tables, ann, first_of, key, tables_of, values_of }
 
 // There are few of each, so that records often meet each other and the versions' first days.
 type Member = ann | bob | cy
 type Month = Int where 1 <= it <= 12
-type Value = unnamed | null | east | west | gold
 type KeysLeft = Int where 0 <= it <= 6
 
-data Line { member: Member, month: Month, region: Value, tier: Value }
+data Line { member: Member, month: Month, region: DrawnValue, tier: DrawnValue }
 
 data Night {
   early_starts: List<(Member, Month)>,
@@ -23,34 +22,7 @@ data Night {
 }
 
 fn Line.record(self) -> Record {
-  var values = Map<Text, Text?>()
-  for (name, value) in [("region", @region), ("tier", @tier)] {
-    match value {
-      :unnamed => {}
-      :null => values[name] = none
-      :east => values[name] = "East"
-      :west => values[name] = "West"
-      :gold => values[name] = "gold"
-    }
-  }
-
-  Record { natural_key: @member.name, date: day("{@month.zero_pad(2)}-01"), values }
-}
-
-data Tables { rows: List<Row>, facts: List<Fact>, next_key: Int }
-
-fn tables_of(dimension: Dimension) -> Tables {
-  Tables {
-    rows: Member.all.flat_map(member => dimension.versions_of(member.name)),
-    facts: Member.all.flat_map(member => dimension.facts_of(member.name)),
-    next_key: Int(dimension.next_key),
-  }
-}
-
-fn Tables.load(self) -> Dimension {
-  var dimension = Dimension.load(@rows, key(@next_key))
-  for sale in @facts { dimension.add_fact(sale) }
-  dimension
+  Record { natural_key: @member.name, date: first_of(@month), values: values_of(@region, @tier) }
 }
 
 // Returns the records that count, with their places, in list order.
@@ -132,8 +104,8 @@ fn net_outcome(before: Tables, after: Tables) -> Outcome {
   }
 
   Outcome {
-    rewritten: altered.filter(row => row.key < key(before.next_key)),
-    new_rows: altered.filter(row => row.key >= key(before.next_key)).sorted_by(row => row.key),
+    rewritten: altered.filter(row => row.key < before.next_key),
+    new_rows: altered.filter(row => row.key >= before.next_key).sorted_by(row => row.key),
     reassigned,
   }
 }
@@ -177,7 +149,7 @@ fn expect_night(edit dimension: Dimension, night: Night) {
   records = expect_faults(edit dimension, night.lines.map(line => line.record()), night.may_split)
   before = tables_of(dimension)
   if night.keys_left is some(count) {
-    scarce = Tables { ..before, next_key: Int.max_value() - count }
+    scarce = Tables { ..before, next_key: key(Int.max_value() - count) }
     var short = scarce.load()
     expected = one_by_one(scarce, records)
     if expected is none {
@@ -204,11 +176,11 @@ test "an extract does what its differences would do one by one" (nights: List<Ni
   for night in nights {
     for (member, month) in night.early_starts {
       if dimension.versions_of(member.name).is_empty() { continue }
-      _ = dimension.start_earlier(member.name, day("{month.zero_pad(2)}-01"))
+      _ = dimension.start_earlier(member.name, first_of(month))
     }
 
     for (member, month) in night.sales {
-      date = day("{month.zero_pad(2)}-01")
+      date = first_of(month)
       found = dimension.key_on(member.name, date) else continue
       dimension.add_fact(Fact { id: FactId(sold), date, key: found })
       sold += 1

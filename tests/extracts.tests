@@ -1,9 +1,11 @@
 import splitter { Dimension, Fact, Fault, Outcome, Record, Row }
-import time { Date }
-import ./helpers { change, changing, day, fact, key, moved, record, version }
+import ./helpers { change, changing, day, fact, key, loaded, moved, record, version }
 
 fn old_rows() -> List<Row> {
-  [version(1, "01-01", "06-01", "East"), version(2, "06-01", none, "East", "gold")]
+  [
+    version("ann", 1, "01-01", "06-01", "East", "basic"),
+    version("ann", 2, "06-01", none, "East", "gold"),
+  ]
 }
 
 fn old_facts() -> List<Fact> {
@@ -11,11 +13,7 @@ fn old_facts() -> List<Fact> {
 }
 
 // Ann has been in the East all year, and reached the gold tier in June.
-fn customers(next_key: Int = 3) -> Dimension {
-  var dimension = Dimension.load(old_rows(), key(next_key))
-  for sale in old_facts() { dimension.add_fact(sale) }
-  dimension
-}
+fn customers(next_key: Int = 3) -> Dimension { loaded(old_rows(), key(next_key), old_facts()) }
 
 fn is_untouched(dimension: Dimension, next_key: Int = 3) -> Bool {
   dimension.versions_of("ann") == old_rows()
@@ -49,19 +47,18 @@ test "records that match change nothing, and don't stop a correction" {
   expect dimension.apply_extract(nightly + [whole("02-01", "East", "basic")]) == Outcome {}
   expect is_untouched(dimension)
 
-  _ = dimension.apply_splitting_closed(change("03-10", "region", "West"))
-  expect dimension.versions_of("ann").last() == version(2, "06-01", none, "West", "gold")
+  _ = dimension.apply_splitting_closed(change("ann", "03-10", "region", "West"))
+  expect dimension.versions_of("ann").last() == version("ann", 2, "06-01", none, "West", "gold")
 }
 
 test "a night's records give one net outcome, and taking them again changes nothing" {
   var dimension = customers()
-  north = Map<Text, Text>.of_pairs([("region", "North")])
   expect dimension.apply_extract(one_night()) == Outcome {
-    rewritten: [version(2, "06-01", "07-01", "East", "gold")],
+    rewritten: [version("ann", 2, "06-01", "07-01", "East", "gold")],
     new_rows: [
-      changing(version(3, "07-01", "09-01", "West", "gold"), ["region"]),
-      Row { key: key(4), natural_key: "bob", valid_from: day("08-01"), attributes: north },
-      changing(version(5, "09-01", none, "West", "platinum"), ["tier"]),
+      changing(version("ann", 3, "07-01", "09-01", "West", "gold"), ["region"]),
+      version("bob", 4, "08-01", none, "North"),
+      changing(version("ann", 5, "09-01", none, "West", "platinum"), ["tier"]),
     ],
     reassigned: [moved(502, 2, 3), moved(503, 2, 5)],
   }
@@ -72,11 +69,11 @@ test "a night's records give one net outcome, and taking them again changes noth
 test "only the attributes that differed stop a correction" {
   var dimension = customers()
   _ = dimension.apply_extract(one_night())
-  _ = dimension.apply_splitting_closed(change("06-15", "tier", "silver"))
+  _ = dimension.apply_splitting_closed(change("ann", "06-15", "tier", "silver"))
   expect dimension.versions_of("ann")[2..] == [
-    changing(version(6, "06-15", "07-01", "East", "silver"), ["tier"]),
-    changing(version(3, "07-01", "09-01", "West", "silver"), ["region"]),
-    changing(version(5, "09-01", none, "West", "platinum"), ["tier"]),
+    changing(version("ann", 6, "06-15", "07-01", "East", "silver"), ["tier"]),
+    changing(version("ann", 3, "07-01", "09-01", "West", "silver"), ["region"]),
+    changing(version("ann", 5, "09-01", none, "West", "platinum"), ["tier"]),
   ]
 }
 
@@ -86,10 +83,7 @@ test "every fault is listed, and none of the extract is taken" {
     record("ann", "07-01", [("region", "West")]),
     record("ann", "03-10", [("region", "West")]),
     record("bob", "08-01", []),
-    Record {
-      ..record("ann", "12-01", [("region", "East")]),
-      date: Date { ..day("12-01"), year: 2025 },
-    },
+    record("ann", "2025-12-01", [("region", "East")]),
     record("cy", "08-01", [("region", "North")]),
   ]
 
@@ -105,10 +99,13 @@ test "a late record splits with permission, and a later one then differs from wh
   var dimension = customers()
   records = [whole("08-01", "East", "gold"), whole("03-10", "West", "basic")]
   expect dimension.apply_extract_splitting_closed(records) == Outcome {
-    rewritten: [version(1, "01-01", "03-10", "East"), version(2, "06-01", "08-01", "West", "gold")],
+    rewritten: [
+      version("ann", 1, "01-01", "03-10", "East", "basic"),
+      version("ann", 2, "06-01", "08-01", "West", "gold"),
+    ],
     new_rows: [
-      changing(version(3, "03-10", "06-01", "West"), ["region"]),
-      changing(version(4, "08-01", none, "East", "gold"), ["region"]),
+      changing(version("ann", 3, "03-10", "06-01", "West", "basic"), ["region"]),
+      changing(version("ann", 4, "08-01", none, "East", "gold"), ["region"]),
     ],
     reassigned: [moved(501, 1, 3), moved(503, 2, 4)],
   }
@@ -121,17 +118,13 @@ test "a version that's altered and then put back isn't listed" {
   var dimension = customers()
   records = [record("ann", "03-10", [("region", none)]), whole("04-10", "East", "basic")]
   expect dimension.apply_extract_splitting_closed(records).rewritten
-    == [version(1, "01-01", "03-10", "East")]
+    == [version("ann", 1, "01-01", "03-10", "East", "basic")]
   expect dimension.versions_of("ann").last() == old_rows()[1]
 }
 
 test "permission doesn't excuse the other faults" {
   var dimension = customers()
-  early = Record {
-    ..whole("01-01", "East", "basic"),
-    date: Date { year: 2025, month: 12, day: 31 },
-  }
-
+  early = whole("2025-12-31", "East", "basic")
   records = [whole("03-10", "West", "basic"), early, record("ann", "02-01", [])]
   expect dimension.apply_extract_splitting_closed(records) fails :at_fault([
     Fault { place: 1, reason: :before_first_version(day("01-01")) },
@@ -147,9 +140,9 @@ test "two records for one day count as one" {
     record("ann", "07-01", [("region", "East")]),
   ]
 
-  east = Row { ..version(3, "07-01", none, "East"), attributes: Map.of_pairs([("region", "East")]) }
+  east = version("ann", 3, "07-01", none, "East")
   expect dimension.apply_extract(records) == Outcome {
-    rewritten: [version(2, "06-01", "07-01", "East", "gold")],
+    rewritten: [version("ann", 2, "06-01", "07-01", "East", "gold")],
     new_rows: [changing(east, ["tier"])],
     reassigned: [moved(502, 2, 3), moved(503, 2, 3)],
   }
@@ -178,8 +171,10 @@ test "records of one date take their keys by place, which for repeats is the las
 test "a record on a version's first day rewrites it, and needs no key" {
   next_key = each(3, Int.max_value())
   var dimension = customers(next_key)
-  expect dimension.apply_extract([record("ann", "06-01", [("tier", "platinum")])])
-    == Outcome { rewritten: [changing(version(2, "06-01", none, "East", "platinum"), ["tier"])] }
+  expect dimension.apply_extract([record("ann", "06-01", [("tier", "platinum")])]) == Outcome {
+    rewritten: [changing(version("ann", 2, "06-01", none, "East", "platinum"), ["tier"])],
+  }
+
   expect dimension.next_key == key(next_key)
 }
 

@@ -45,6 +45,6 @@ test "two facts can't share an id, even under different natural keys" {
 
 test "a fact's id stays taken once the fact has moved" {
   var dimension = ann([fact(1, "10-01", 3)])
-  _ = dimension.apply(change("09-01", "region", "South"))
+  _ = dimension.apply(change("ann", "09-01", "region", "South"))
   expect dimension.add_fact(fact(1, "08-01", 3)) fails :duplicate_id(FactId(1))
 }

@@ -5,7 +5,7 @@ import ./helpers { ann_rows, day, key, version }
 fn load(rows: [Row]) -> Dimension { Dimension.load(rows, key(10)) }
 
 test "rows load in any order, and come back by date" {
-  bob = Row { ..version(4, "02-01", none, "North"), natural_key: "bob" }
+  bob = version("bob", 4, "02-01", none, "North", "basic")
   ann = ann_rows()
   dimension = load([ann[2], bob, ann[0], ann[1]])
   expect dimension.versions_of("ann") == ann
@@ -16,26 +16,35 @@ test "rows load in any order, and come back by date" {
 test "a dimension can be empty" { expect load([]).next_key == key(10) }
 
 test "a gap is refused, even of one day" {
-  rows = [version(1, "01-01", "03-31", "East"), version(2, "04-01", none, "West")]
+  rows = [
+    version("ann", 1, "01-01", "03-31", "East", "basic"),
+    version("ann", 2, "04-01", none, "West", "basic"),
+  ]
   expect load(rows) fails :gap(key(1), key(2))
 }
 
 test "a gap late in a history names the versions on each side of it" {
-  rows = ann_rows()[..2] + [version(3, "07-02", none, "West")]
+  rows = ann_rows()[..2] + [version("ann", 3, "07-02", none, "West", "basic")]
   expect load(rows) fails :gap(key(2), key(3))
 }
 
 test "an overlap is refused" {
   earlier = each(
-    version(1, "01-01", "04-02", "East"),
-    version(1, "01-01", none, "East"),
-    version(1, "04-01", "05-01", "East"),
+    version("ann", 1, "01-01", "04-02", "East", "basic"),
+    version("ann", 1, "01-01", none, "East", "basic"),
+    version("ann", 1, "04-01", "05-01", "East", "basic"),
   )
-  expect load([earlier, version(2, "04-01", none, "West")]) fails :overlap(key(1), key(2))
+  expect load([earlier, version("ann", 2, "04-01", none, "West", "basic")]) fails :overlap(
+    key(1),
+    key(2),
+  )
 }
 
 test "a version has to cover a day" {
-  rows = [version(1, "04-01", each("04-01", "03-01"), "East"), version(2, "04-01", none, "West")]
+  rows = [
+    version("ann", 1, "04-01", each("04-01", "03-01"), "East", "basic"),
+    version("ann", 2, "04-01", none, "West", "basic"),
+  ]
   expect load(rows) fails :covers_no_days(key(1))
 }
 
@@ -44,7 +53,7 @@ test "the last version has to be open" {
 }
 
 test "two versions can't share a key, even under different natural keys" {
-  bob = Row { ..version(2, "01-01", none, "North"), natural_key: "bob" }
+  bob = version("bob", 2, "01-01", none, "North", "basic")
   expect load(ann_rows() + [bob]) fails :duplicate_key(key(2))
 }
 
@@ -58,7 +67,7 @@ fn small_versions() -> List<Row> {
   var rows = List<Row>()
   for natural_key in ["ann", "bob"] {
     for from in ["01-01", "02-01", "03-01"] {
-      open = Row { ..version(0, from, none, "East"), natural_key }
+      open = version(natural_key, 0, from, none, "East", "basic")
       rows.push(open)
       for to in ["01-01", "02-01", "03-01", "04-01"] {
         rows.push(Row { ..open, valid_to: day(to) })

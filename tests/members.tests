@@ -1,14 +1,14 @@
-import splitter { Change, Dimension, Row }
+import splitter { Dimension }
 import ./helpers { ann, ann_rows, change, day, fact, key, moved, version }
 
 test "a new member gets the next key, and then takes facts and changes" {
   var dimension = ann()
-  bob = Row { ..version(10, "02-01", none, "North"), natural_key: "bob" }
+  bob = version("bob", 10, "02-01", none, "North", "basic")
   expect dimension.add_member("bob", day("02-01"), bob.attributes) == bob
   expect dimension.versions_of("bob") == [bob]
 
   dimension.add_fact(fact(1, "06-01", 10))
-  outcome = dimension.apply(Change { ..change("05-01", "region", "South"), natural_key: "bob" })
+  outcome = dimension.apply(change("bob", "05-01", "region", "South"))
   expect outcome.reassigned == [moved(1, 10, 11)]
   expect dimension.versions_of("ann") == ann_rows()
 }

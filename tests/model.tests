@@ -3,37 +3,20 @@
 
 import splitter { Change, Dimension, Fact, FactId, Outcome, Row, SurrogateKey }
 import time { Date }
-import ./helpers { ann_rows, change, day, key }
+import ./helpers { DrawnValue, ann, ann_rows, change, day, first_of, key, loaded, values_of }
 
 // There are few of each, so that steps often meet. Every date is the first of a month.
 type Member = ann | bob
 type Month = Int where 1 <= it <= 9
 type StrayId = Int where -3 <= it <= -1
-type Value = untouched | null | east | west
 
 type Step =
-  | change(Member, Month, region: Value, tier: Value, may_split: Bool)
+  | change(Member, Month, region: DrawnValue, tier: DrawnValue, may_split: Bool)
   | sale(Member, Month)
   | stray_sale(StrayId, Month, row_number: u8)
   | add_bob(Month)
   | start_earlier(Member, Month)
   | reload
-
-fn first_of(month: Month) -> Date { day("{month.zero_pad(2)}-01") }
-
-fn values_of(region: Value, tier: Value) -> Map<Text, Text?> {
-  var values = Map<Text, Text?>()
-  for (name, value) in [("region", region), ("tier", tier)] {
-    match value {
-      :untouched => {}
-      :null => values[name] = none
-      :east => values[name] = "East"
-      :west => values[name] = "West"
-    }
-  }
-
-  values
-}
 
 type Model {
   // The accepted changes, in the order they arrived. A start is logged as one with no values.
@@ -124,13 +107,13 @@ fn Warehouse.agrees(self, model: Model, dimension: Dimension, natural_key: Str) 
 }
 
 test "late changes give the history that timely ones would have" (steps: List<Step>) {
-  var dimension = Dimension.load(ann_rows(), key(10))
+  var dimension = ann()
   var warehouse = Warehouse { rows: Map.of(ann_rows(), row => (row.key, row)) }
   var model = Model {
     log: [
       Change { natural_key: "ann", date: day("01-01"), values: Map() },
-      change("04-01", "tier", "gold"),
-      change("07-01", "region", "West"),
+      change("ann", "04-01", "tier", "gold"),
+      change("ann", "07-01", "region", "West"),
     ],
     first_values: Map.of_pairs([("ann", ann_rows()[0].attributes), ("bob", Map())]),
   }
@@ -189,10 +172,8 @@ test "late changes give the history that timely ones would have" (steps: List<St
           model.start_earlier(member.name, date)
         }
       }
-      :reload => {
-        dimension = Dimension.load(warehouse.rows.values(), dimension.next_key)
-        for _, sale in warehouse.facts { dimension.add_fact(sale) }
-      }
+      :reload =>
+        dimension = loaded(warehouse.rows.values(), dimension.next_key, warehouse.facts.values())
     }
 
     for member in Member.all { warehouse.agrees(model, dimension, member.name) }

@@ -4,15 +4,13 @@
 import sim
 import splitter { Change, Dimension, Fact, FactId, Record, Row }
 import time { Date }
-import ./helpers { day, key, version }
+import ./helpers { day, first_of, key, version }
 
 type Month = Int where 1 <= it <= 9
 type Region = east | west | north
 
 // Each has permission, so it can do all that a plain one can.
 type Call = change(Month, Region) | extract(List<(Month, Region)>) | sale(Month)
-
-fn first_of(month: Month) -> Date { day("{month.zero_pad(2)}-01") }
 
 fn record_of(month: Month, region: Region) -> Record {
   Record {
@@ -26,9 +24,9 @@ fn record_of(month: Month, region: Region) -> Record {
 // whose version a call may rewrite but can't cut.
 fn ann_with(count: Size) -> Dimension {
   var rows: List<Row> = [
-    version(1, "01-01", "05-01", "east"),
-    version(2, "05-01", "06-01", "east", "gold"),
-    version(3, "06-01", none, "west", "gold"),
+    version("ann", 1, "01-01", "05-01", "east", "basic"),
+    version("ann", 2, "05-01", "06-01", "east", "gold"),
+    version("ann", 3, "06-01", none, "west", "gold"),
   ]
 
   new_year = day("01-01").day_number()
