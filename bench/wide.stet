@@ -1,8 +1,8 @@
 // Measures README.md's figures for wide rows. It needs about 10 GB, so no script runs it.
 
 import splitter { Dimension, Row, SurrogateKey }
+import time { Date }
 import unix
-import /test/large { day }
 
 fn print_peak(stage: Str) {
   :ok(_, _, peak) = Process.resource_usage() else panic("the peak memory isn't known")
@@ -16,7 +16,7 @@ fn main() {
     Row {
       key: SurrogateKey(number),
       natural_key: "member {number}",
-      valid_from: day(0),
+      valid_from: Date.from_day_number(0),
       attributes,
     }
   })

@@ -4,7 +4,7 @@ set -e
 
 work=$(mktemp -d)
 trap 'rm -rf "$work"' EXIT
-stet build bench/memory.stet -o "$work/memory"
+stet build test/support/memory.stet -o "$work/memory"
 
 status=0
 run() { "$work/memory" "$@" || status=1; }

@@ -5,7 +5,7 @@
 import random
 import splitter { Change, Dimension, Fact, FactId, Record, SurrogateKey }
 import unix
-import /test/large { day }
+import ./generated { day }
 
 const sales = 365_000
 const max_megabytes = 150

@@ -3,7 +3,7 @@
 
 import splitter { Dimension, Fact, FactId, Record, SurrogateKey }
 import time { Date }
-import /test/large { day, load_with_facts, rows_for }
+import ./generated { day, load_with_facts, rows_for }
 
 fn record(member: Int, date: Date, name: Str, value: Str) -> Record {
   values = Map<Text, Text?>.of_pairs([("region", "East"), (name, value), ("phone", none)])
