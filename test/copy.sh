@@ -2,13 +2,7 @@
 # A loader can hand its Dimension on, but can't go on using two of it, which would each give out the
 # same keys.
 set -e
-
-package=$PWD
-work=$(mktemp -d)
-trap 'rm -rf "$work"' EXIT
-cd "$work"
-mkdir src
-head -n 1 "$package/package.stet" > package.stet
+. test/support/project.sh
 
 # The loader keeps `customers` in a record, moves Ann there, and then moves Bob in $1.
 write_loader() {
@@ -39,7 +33,6 @@ END
 }
 
 write_loader loader.customers
-stet add "$package" warehouse/splitter
 stet build
 test "$(tmp/main)" = "ann 3, bob 4"
 

@@ -2,16 +2,10 @@
 # The loader in README.md builds, and writes a version that moved back or went in front. It writes
 # none for a sale that's covered.
 set -e
-
-package=$PWD
-work=$(mktemp -d)
-trap 'rm -rf "$work"' EXIT
-cd "$work"
-mkdir src
-head -n 1 "$package/package.stet" > package.stet
+. test/support/project.sh
 
 {
-  sed -n '/^## An early sale/,/^```$/p' "$package/README.md" | sed '1,/^```stet/d; $d'
+  readme_block "An early sale" stet
   cat <<'END'
 
 fn main() {
@@ -27,7 +21,6 @@ fn main() {
 END
 } > src/main.stet
 
-stet add "$package" warehouse/splitter
 stet build
 tmp/main > written.txt
 diff - written.txt <<END

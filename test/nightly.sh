@@ -1,17 +1,11 @@
 #!/bin/sh
 # The nightly load in README.md builds, writes a night's outcome, and reports a refusal.
 set -e
-
-package=$PWD
-work=$(mktemp -d)
-trap 'rm -rf "$work"' EXIT
-cd "$work"
-mkdir src
-head -n 1 "$package/package.stet" > package.stet
+. test/support/project.sh
 
 {
   echo 'import time { Date }'
-  sed -n '/^## A nightly load/,/^```$/p' "$package/README.md" | sed '1,/^```stet/d; $d'
+  readme_block "A nightly load" stet
   cat <<'END'
 
 fn ann(month: Int, region: Text) -> Record {
@@ -29,7 +23,6 @@ fn main() {
 END
 } > src/main.stet
 
-stet add "$package" warehouse/splitter
 stet build
 tmp/main > written.txt 2> logged.txt
 diff - written.txt <<END
