@@ -1,8 +1,9 @@
-// Applies dated attribute changes to the versioned rows of a warehouse dimension.
+// Applies dated attribute changes to the versioned rows of a warehouse dimension. This file has all
+// the public calls, and splitter/terms.stet defines the terms of their claims.
 
 pub module
 
-part proofs/splitter
+part splitter/extracts, splitter/loading, splitter/terms, proofs/splitter
 
 import time { Date }
 import ./draft { Draft }
@@ -77,61 +78,6 @@ pub fn Dimension.load(versions: [Row], next_key: SurrogateKey) -> Dimension fail
   }
 
   Dimension { histories, natural_keys, next_key }
-}
-
-fn natural_keys_of(versions: [Row], next_key: SurrogateKey) -> Map<SurrogateKey, Text>
-    fails BadRows {
-  claim succeeds
-    == (rules.has_distinct_keys(versions) and every row in versions { row.key < next_key })
-  claim if succeeds {
-    (every row in versions { result.get(row.key) == row.natural_key })
-      and every key, natural_key in result {
-        any row in versions { row.key == key and row.natural_key == natural_key }
-      }
-  }
-
-  var natural_keys = Map<SurrogateKey, Text>()
-  for at, row in versions {
-    invariant every key, name in natural_keys {
-      any done in versions[..at] { done.key == key and done.natural_key == name }
-    }
-
-    if row.key >= next_key { fail :key_not_below_next(row.key) }
-    if natural_keys.has(row.key) { fail :duplicate_key(row.key) }
-    natural_keys[row.key] = row.natural_key
-  }
-
-  natural_keys
-}
-
-fn histories_of(versions: [Row]) -> Map<Text, History> fails BadRows {
-  proved require rules.has_distinct_keys(versions)
-  claim succeeds == rules.all_fit(versions)
-  claim if succeeds {
-    (every row in versions { result.has(row.natural_key) })
-      and every natural_key, history in result {
-        is_permutation(history.rows(), rules.rows_of(natural_key, versions))
-          and history.facts().is_empty()
-      }
-  }
-
-  var histories = Map<Text, History>()
-  groups = versions.group_by(row => row.natural_key)
-  for natural_key, group in groups {
-    invariant every name, _ in groups { _rest.has(name) or histories.has(name) }
-    invariant every name, history in histories {
-      is_permutation(history.rows(), rules.rows_of(name, versions))
-        and history.facts().is_empty()
-        and rules.all_fit(rules.rows_of(name, versions))
-    }
-
-    prove identical(group, rules.rows_of(natural_key, versions))
-    proof lemmas.group_fits(natural_key, versions)
-    histories[natural_key] = History.of(group)
-  }
-
-  proof lemmas.groups_fit(versions)
-  histories
 }
 
 // Starts the history of a new customer or product, and returns its first version.
@@ -339,220 +285,6 @@ pub restricted fn Dimension.apply_extract_splitting_closed(edit self, records: [
   @apply_records(records, may_split: true)
 }
 
-fn Dimension.apply_records(edit self, records: [Record], may_split: Bool) -> Outcome
-    fails BadExtract {
-  claim if succeeds {
-    not (old self).finds_fault(records, may_split)
-      and is_extract_applied(records, old self, self, result)
-  } else {
-    identical(self, old self)
-  }
-
-  claim if fails refusal { (old self).can_refuse(refusal, records, may_split) }
-  claim if (old self).has_taken(records) {
-    succeeds and rules.is_empty(result) and identical(self, old self)
-  }
-
-  claim may_split or keeps_all_closed(old self, self)
-
-  entries = extract.merge_repeats(records)
-  faults = @faults_of(entries, may_split)
-  proof faults_are_the_records(self, records, entries, faults, may_split)
-  proof taken_entries_match(self, records, entries, may_split)
-  if faults.size > 0 { fail :at_fault(faults) }
-
-  // Only drafting shows whether the keys will last, so nothing is changed until it's done.
-  var drafts = @start_drafts(entries)
-  prove if @has_taken(records) { drafts.is_empty() }
-  spec started = drafts
-  spec merged = entries
-  proof drafts_are_started(self, entries, drafts, may_split)
-  next_key = extract.fill_drafts(edit drafts, entries, @next_key) else fail :out_of_keys
-  proof filled_drafts_fit(self, merged, started, drafts, next_key)
-  spec filled = drafts
-  outcome = @apply_drafts(drafts, next_key)
-  proof drafts_apply_the_records(records, merged, started, filled, old self, self, may_split)
-  proof new_keys_are_in_a_row(merged, started, filled, old self, self, outcome)
-  outcome
-}
-
-fn Dimension.faults_of(self, entries: [Entry], may_split: Bool) -> List<Fault> {
-  proved require entries.all_distinct(entry => entry.place)
-  claim are_faults(self, entries, result, may_split) and is_in_list_order(result)
-
-  var faults = List<Fault>()
-  for at, entry in entries {
-    invariant are_faults(self, entries[..at], faults, may_split)
-    invariant faults.all_distinct(fault => fault.place)
-
-    if @fault_of(entry.record, may_split) is some(reason) {
-      faults.push(Fault { place: entry.place, reason })
-    }
-  }
-
-  faults.sort_by(fault => fault.place)
-  faults
-}
-
-fn Dimension.fault_of(self, record: Record, may_split: Bool) -> Refusal? {
-  claim every reason: Refusal {
-    (result == reason) == is_against(reason, record, @versions_of(record.natural_key), may_split)
-  }
-
-  if record.values.is_empty() { return :no_values }
-  history = try @histories.get(record.natural_key)
-  position =
-    history.position_on(record.date) else return :before_first_version(history.row_at(0).valid_from)
-
-  row = history.row_at(position)
-  if may_split or not row.is_closed() or row.matches(record.values) { return none }
-  :inside_closed_version(row.key)
-}
-
-// Returns a draft for each member that's new or that a record differs from. Most are neither. A
-// draft leaves out the versions that end before its member's earliest record, which can't change.
-fn Dimension.start_drafts(self, entries: [Entry]) -> Map<Text, Draft> {
-  claim are_needed(self, entries, result)
-
-  first_dates = @first_dates(entries)
-  var drafts = Map<Text, Draft>()
-  for natural_key, date in first_dates {
-    invariant every name: Text {
-      drafts.has(name) == (first_dates.has(name) and not _rest.has(name))
-    }
-
-    invariant every name, started in drafts {
-      is_begun(started, @versions_of(name), first_dates[name])
-    }
-
-    drafts[natural_key] = @start_draft(natural_key, date)
-  }
-
-  drafts
-}
-
-// Returns the date of the earliest record of each member that needs a draft.
-fn Dimension.first_dates(self, entries: [Entry]) -> Map<Text, Date> {
-  claim has_differing(self, entries, result) and are_no_later(result, entries)
-
-  var dates = Map<Text, Date>()
-  for at, entry in entries {
-    invariant has_differing(self, entries[..at], dates)
-
-    natural_key = entry.record.natural_key
-    if not dates.has(natural_key) and not @matches(entry.record) {
-      dates[natural_key] = entry.record.date
-    }
-  }
-
-  // A night's records mostly share one date, and then none has to be looked up again.
-  latest = dates.values().max() else return dates
-  spec differing = dates
-  for at, entry in entries {
-    invariant every name: Text { dates.has(name) == differing.has(name) }
-    invariant are_no_later(dates, entries[..at]) and every _, date in dates { date <= latest }
-
-    if entry.record.date >= latest { continue }
-    edit date = dates.get(entry.record.natural_key) else continue
-    if entry.record.date < date { date = entry.record.date }
-  }
-
-  dates
-}
-
-fn Dimension.start_draft(self, natural_key: Str, date: Date) -> Draft {
-  claim is_begun(result, @versions_of(natural_key), date)
-
-  history = @histories.get(natural_key) else return Draft.new([])
-  Draft.new(history.rows_from(date))
-}
-
-fn Dimension.matches(self, record: Record) -> Bool {
-  claim result == rules.is_true_in(record, @versions_of(record.natural_key))
-
-  history = @histories.get(record.natural_key) else return false
-  position = history.position_on(record.date) else return false
-  prove identical(@versions_of(record.natural_key)[position], history.row_at(position))
-  history.row_at(position).matches(record.values)
-}
-
-fn Dimension.apply_drafts(
-  edit self,
-  take drafts: Map<Text, Draft>,
-  next_key: SurrogateKey,
-) -> Outcome {
-  proved require next_key >= @next_key and fit(drafts, self, next_key)
-  claim @next_key == next_key and is_net(result, old self, self)
-  claim every natural_key: Text {
-    is_drafted(natural_key, (old drafts).get(natural_key), old self, self)
-  }
-
-  claim if (old drafts).is_empty() and next_key == old @next_key {
-    rules.is_empty(result) and identical(self, old self)
-  }
-
-  @next_key = next_key
-  var outcome = Outcome {}
-  proof nothing_is_net(old self, self)
-  spec var left = (old drafts).keys()
-  for natural_key, finished in take drafts {
-    // The outcome is net for the members that are done, and those that are left are untouched.
-    invariant @next_key == next_key and is_net(outcome, old self, self)
-    invariant every name: Text {
-      is_drafted(name, if left.has(name) { none } else { (old drafts).get(name) }, old self, self)
-    }
-
-    spec left = left[1..]
-    spec before = self
-    spec so_far = outcome
-    proof draft_can_replace(natural_key, old drafts, old self, self)
-    own = @replace_versions(natural_key, finished)
-    spec added = own
-    outcome.rewritten.append(own.rewritten)
-    outcome.new_rows.append(own.new_rows)
-    outcome.reassigned.append(own.reassigned)
-    proof outcomes_add_up(natural_key, old self, before, self, so_far, added, outcome)
-  }
-
-  spec unsorted = outcome
-  outcome.new_rows.sort_by(row => row.key)
-  proof sorting_keeps_it_net(unsorted, outcome, old self, self)
-  outcome
-}
-
-fn Dimension.replace_versions(edit self, natural_key: Str, take finished: Draft) -> Outcome {
-  spec earlier = (old self).versions_of(natural_key)
-  spec versions = (old finished).applied_to(earlier)
-
-  proved require @can_take(natural_key, finished)
-  claim lemmas.is_settled(earlier, versions, @versions_of(natural_key))
-  claim is_reported(natural_key, result, old self, self)
-  claim keeps_others(natural_key, old self, self) and @next_key == old @next_key
-
-  outcome = if edit @histories.get(natural_key) is some(history) {
-    kept = history.size() - finished.original.size
-    history.replace_rows(kept, finished.into_rows())
-  } else {
-    @histories[natural_key] = History.of_unbroken(finished.rows)
-    Outcome { new_rows: finished.into_rows() }
-  }
-
-  spec now = @histories[natural_key].rows()
-  proof keys_are_owned(old self)
-  proof only_new_rows_need_owners(natural_key, old self, versions, now, outcome)
-  record_owner(edit @natural_keys, outcome.new_rows, natural_key)
-  outcome
-}
-
-fn record_owner(edit natural_keys: Map<SurrogateKey, Text>, new_rows: [Row], natural_key: Str) {
-  claim every key: SurrogateKey {
-    natural_keys.get(key)
-      == if rules.has_key(new_rows, key) { some(natural_key) } else { (old natural_keys).get(key) }
-  }
-
-  for row in new_rows { natural_keys[row.key] = natural_key }
-}
-
 // Returns the key of the version that covers a date, if there is one.
 pub fn Dimension.key_on(self, natural_key: Str, date: Date) -> SurrogateKey? {
   spec versions = @versions_of(natural_key)
@@ -583,283 +315,4 @@ pub fn Dimension.facts_of(self, natural_key: Str) -> List<Fact> {
 
   history = @histories.get(natural_key) else return []
   history.facts()
-}
-
-// Each natural key has exactly the rows that were given for it, and no facts.
-pub spec fn is_loaded(versions: [Row], dimension: Dimension) -> Bool {
-  every natural_key: Text {
-    is_permutation(dimension.versions_of(natural_key), rules.rows_of(natural_key, versions))
-      and dimension.facts_of(natural_key).is_empty()
-  }
-}
-
-// A change needs a value and a version that covers its date. That version has to be open unless
-// splitting is permitted, and cutting it takes a key.
-pub spec fn Dimension.accepts(self, change: Change, may_split: Bool) -> Bool {
-  change.values.size > 0 and any row in @versions_of(change.natural_key) {
-    rules.is_true_on(row, change.date)
-      and (may_split or row.valid_to is none)
-      and (row.valid_from == change.date or @has_key_left())
-  }
-}
-
-// The reason is true of the change. A loader may go by it to ask for permission or add a member.
-pub spec fn Dimension.has_grounds(self, reason: Refusal, change: Change, may_split: Bool) -> Bool {
-  opaque
-  versions = @versions_of(change.natural_key)
-  match reason {
-    :inside_closed_version(key) => not may_split and any row in versions {
-      row.key == key and row.valid_to is not none and rules.is_true_on(row, change.date)
-    }
-    :before_first_version(first_day) =>
-      versions.size > 0 and change.date < first_day == versions[0].valid_from
-    :unknown_natural_key => versions.is_empty()
-    :natural_key_exists => false
-    :no_values => change.values.is_empty()
-    :out_of_keys => not @has_key_left()
-  }
-}
-
-// A fact needs an id that no fact of any natural key has, and a version that covers its date.
-pub spec fn Dimension.accepts_fact(self, fact: Fact) -> Bool {
-  not @has_fact(fact.id)
-    and any natural_key: Text { rules.points_to_its_version(fact, @versions_of(natural_key)) }
-}
-
-pub spec fn Dimension.has_fact(self, id: FactId) -> Bool {
-  any natural_key: Text { rules.has_id(@facts_of(natural_key), id) }
-}
-
-pub spec fn Dimension.has_key_left(self) -> Bool { Int(@next_key) < Int.max_value() }
-
-// A member can start on any date, but a version in front takes a key.
-pub spec fn Dimension.accepts_start(self, natural_key: Str, date: Date) -> Bool {
-  versions = @versions_of(natural_key)
-  versions.size > 0
-    and (rules.covers(versions, date) or rules.can_move_back(versions[0]) or @has_key_left())
-}
-
-// What an accepted `start_earlier` does.
-pub spec fn is_started(
-  natural_key: Str,
-  date: Date,
-  before: Dimension,
-  after: Dimension,
-  outcome: Outcome,
-) -> Bool {
-  earlier = before.versions_of(natural_key)
-  now = after.versions_of(natural_key)
-  if rules.covers(earlier, date) {
-    rules.is_empty(outcome) and identical(after, before)
-  } else {
-    earlier.size > 0
-      and (if rules.can_move_back(earlier[0]) {
-        rules.starts_on(date, earlier, now) and identical(outcome, Outcome { rewritten: [now[0]] })
-      } else {
-        rules.has_one_in_front(before.next_key, date, earlier, now)
-          and identical(outcome, Outcome { new_rows: [now[0]] })
-      })
-      and after.facts_of(natural_key) == before.facts_of(natural_key)
-      and Int(after.next_key) == Int(before.next_key) + outcome.new_rows.size
-      and keeps_others(natural_key, before, after)
-  }
-}
-
-// What an accepted change does.
-pub spec fn is_applied(
-  change: Change,
-  before: Dimension,
-  after: Dimension,
-  outcome: Outcome,
-) -> Bool {
-  earlier = before.versions_of(change.natural_key)
-  now = after.versions_of(change.natural_key)
-  rules.keeps_versions(earlier, now)
-    and rules.keeps_days_before(change.date, earlier, now)
-    and rules.takes_effect(change, earlier, now)
-    and rules.fills_in_changed(change, earlier, now)
-    and rules.reports_rows(outcome, earlier, now)
-    and rules.lists_rows_once(outcome, change.date, earlier)
-    and rules.all_belong_to(change.natural_key, outcome.rewritten)
-    and rules.all_belong_to(change.natural_key, outcome.new_rows)
-    and rules.reports_facts(
-      outcome.reassigned,
-      before.facts_of(change.natural_key),
-      after.facts_of(change.natural_key),
-    )
-    and (every row in outcome.new_rows { before.next_key <= row.key < after.next_key })
-    and Int(after.next_key) == Int(before.next_key) + outcome.new_rows.size
-    and keeps_others(change.natural_key, before, after)
-}
-
-// The record at `place` is the last of its repeats, and the reason is the first that's true of
-// them.
-pub spec fn Dimension.is_at_fault(
-  self,
-  records: [Record],
-  place: Int,
-  reason: Refusal,
-  may_split: Bool,
-) -> Bool {
-  opaque
-  rules.is_last(records, place) and {
-    record = records[place]
-    versions = @versions_of(record.natural_key)
-    rules.names_nothing(records, record) == (reason is :no_values) and match reason {
-      :no_values => true
-      :before_first_version(first_day) =>
-        versions.size > 0 and record.date < first_day == versions[0].valid_from
-      :inside_closed_version(key) => not may_split and any row in versions {
-        row.key == key
-          and row.valid_to is not none
-          and rules.is_true_on(row, record.date)
-          and not rules.has_last_values(row, records, record)
-      }
-      :unknown_natural_key | :natural_key_exists | :out_of_keys => false
-    }
-  }
-}
-
-pub spec fn Dimension.finds_fault(self, records: [Record], may_split: Bool) -> Bool {
-  any place in 0..records.size {
-    any reason: Refusal { @is_at_fault(records, place, reason, may_split) }
-  }
-}
-
-// The refusal lists just the records that are at fault. Or there are none, and there are fewer keys
-// left than records.
-pub spec fn Dimension.can_refuse(
-  self,
-  refusal: BadExtract,
-  records: [Record],
-  may_split: Bool,
-) -> Bool {
-  match refusal {
-    :at_fault(faults) => faults.size > 0 and @lists_faults(faults, records, may_split)
-    :out_of_keys =>
-      not @finds_fault(records, may_split) and Int(@next_key) + records.size > Int.max_value()
-  }
-}
-
-pub spec fn Dimension.lists_faults(
-  self,
-  faults: [Fault],
-  records: [Record],
-  may_split: Bool,
-) -> Bool {
-  opaque
-  is_in_list_order(faults)
-    and (every fault in faults { @is_at_fault(records, fault.place, fault.reason, may_split) })
-    and every place in 0..records.size {
-      every reason: Refusal {
-        if @is_at_fault(records, place, reason, may_split) {
-          any fault in faults { fault.place == place and fault.reason == reason }
-        }
-      }
-    }
-}
-
-spec fn is_in_list_order(faults: [Fault]) -> Bool {
-  every j in 0..faults.size {
-    every i in 0..j { faults[i].place < faults[j].place }
-  }
-}
-
-// Each record has values that count, and they're all true on its date.
-pub spec fn Dimension.has_taken(self, records: [Record]) -> Bool {
-  opaque
-  every record in records { @has_values_of(records, record) }
-}
-
-spec fn Dimension.has_values_of(self, records: [Record], record: Record) -> Bool {
-  not rules.names_nothing(records, record) and any row in @versions_of(record.natural_key) {
-    rules.is_true_on(row, record.date) and rules.has_last_values(row, records, record)
-  }
-}
-
-// What an accepted extract does.
-pub spec fn is_extract_applied(
-  records: [Record],
-  before: Dimension,
-  after: Dimension,
-  outcome: Outcome,
-) -> Bool {
-  after.has_taken(records)
-    and keeps_histories(records, before, after)
-    and is_net(outcome, before, after)
-    and has_keys_between(before.next_key, after.next_key, outcome.new_rows)
-}
-
-// No member's past is altered but by its own records, and one that has none is untouched.
-pub spec fn keeps_histories(records: [Record], before: Dimension, after: Dimension) -> Bool {
-  opaque
-  every natural_key: Text {
-    rules.keeps_history(records, before.versions_of(natural_key), after.versions_of(natural_key))
-      and (is_untouched(natural_key, before, after)
-        or any record in records { record.natural_key == natural_key })
-  }
-}
-
-// The rows have the keys from `first` up to `next`, with none skipped.
-pub spec fn has_keys_between(first: SurrogateKey, next: SurrogateKey, new_rows: [Row]) -> Bool {
-  opaque
-  every key: SurrogateKey { rules.has_key(new_rows, key) == (first <= key < next) }
-}
-
-pub spec fn is_net(outcome: Outcome, before: Dimension, after: Dimension) -> Bool {
-  has_net_rows(outcome.rewritten, outcome.new_rows, before, after)
-    and has_net_moves(outcome.reassigned, before, after)
-}
-
-// Just the versions that are different or new are listed, once each and as they now are.
-pub spec fn has_net_rows(
-  rewritten: [Row],
-  new_rows: [Row],
-  before: Dimension,
-  after: Dimension,
-) -> Bool {
-  opaque
-  (every natural_key: Text {
-    every row in after.versions_of(natural_key) {
-      rules.lists(before.versions_of(natural_key), row)
-        or rules.lists(rewritten, row)
-        or rules.lists(new_rows, row)
-    }
-  })
-    and (every row in rewritten {
-      rules.lists(after.versions_of(row.natural_key), row)
-        and rules.has_key(before.versions_of(row.natural_key), row.key)
-        and not before.versions_of(row.natural_key).has(row)
-    })
-    and (every row in new_rows {
-      rules.lists(after.versions_of(row.natural_key), row)
-        and not rules.has_key(before.versions_of(row.natural_key), row.key)
-    })
-    and rules.has_distinct_keys(rewritten)
-    and rules.has_distinct_keys(new_rows)
-}
-
-// No fact is lost, and just those whose keys are different are listed, once each.
-pub spec fn has_net_moves(moves: [Reassignment], before: Dimension, after: Dimension) -> Bool {
-  opaque
-  moves.all_distinct(move => move.fact)
-    and (every natural_key: Text {
-      rules.lists_moves(moves, before.facts_of(natural_key), after.facts_of(natural_key))
-    })
-    and every move in moves {
-      any natural_key: Text {
-        rules.is_made(move, before.facts_of(natural_key), after.facts_of(natural_key))
-      }
-    }
-}
-
-pub spec fn is_untouched(natural_key: Text, before: Dimension, after: Dimension) -> Bool {
-  identical(after.histories.get(natural_key), before.histories.get(natural_key))
-}
-
-// Every other natural key has the versions and the facts that it had.
-pub spec fn keeps_others(natural_key: Str, before: Dimension, after: Dimension) -> Bool {
-  every other: Text {
-    other == natural_key or identical(after.histories.get(other), before.histories.get(other))
-  }
 }
