@@ -78,7 +78,8 @@ fn Dimension.fault_of(self, record: Record, may_split: Bool) -> Refusal? {
 fn Dimension.start_drafts(self, entries: [Entry]) -> Map<Text, Draft> {
   claim are_needed(self, entries, result)
 
-  first_dates = @first_dates(entries)
+  var first_dates = @differing_members(entries)
+  move_to_earliest(edit first_dates, entries)
   var drafts = Map<Text, Draft>()
   for natural_key, date in first_dates {
     invariant every name: Text {
@@ -95,9 +96,9 @@ fn Dimension.start_drafts(self, entries: [Entry]) -> Map<Text, Draft> {
   drafts
 }
 
-// Returns the date of the earliest record of each member that needs a draft.
-fn Dimension.first_dates(self, entries: [Entry]) -> Map<Text, Date> {
-  claim has_differing(self, entries, result) and are_no_later(result, entries)
+// Returns the members that need a draft, each with the date of a record that differs.
+fn Dimension.differing_members(self, entries: [Entry]) -> Map<Text, Date> {
+  claim has_differing(self, entries, result)
 
   var dates = Map<Text, Date>()
   for at, entry in entries {
@@ -109,19 +110,24 @@ fn Dimension.first_dates(self, entries: [Entry]) -> Map<Text, Date> {
     }
   }
 
-  // A night's records mostly share one date, and then none has to be looked up again.
-  latest = dates.values().max() else return dates
-  spec differing = dates
+  dates
+}
+
+// Moves each member's date back to that of its earliest record, whether or not that one differs.
+fn move_to_earliest(edit dates: Map<Text, Date>, entries: [Entry]) {
+  claim every name: Text { dates.has(name) == (old dates).has(name) }
+  claim are_no_later(dates, entries)
+
+  // A night's records mostly share one date, and then none has to be looked up.
+  latest = dates.values().max() else return
   for at, entry in entries {
-    invariant every name: Text { dates.has(name) == differing.has(name) }
+    invariant every name: Text { dates.has(name) == (old dates).has(name) }
     invariant are_no_later(dates, entries[..at]) and every _, date in dates { date <= latest }
 
     if entry.record.date >= latest { continue }
     edit date = dates.get(entry.record.natural_key) else continue
     if entry.record.date < date { date = entry.record.date }
   }
-
-  dates
 }
 
 fn Dimension.start_draft(self, natural_key: Str, date: Date) -> Draft {
