@@ -113,18 +113,18 @@ pub spec fn is_cut(position: Int, later_part: Row, before: [Row], after: [Row]) 
     and every i in position + 1..before.size { identical(after[i + 1], before[i]) }
 }
 
-// The only key that can be new is `key`, and then only if a version was cut.
+// The only key that can be new is `key`, and then only if a version was added.
 pub spec fn adds_only(
   key: SurrogateKey,
-  was_cut: Bool,
+  is_added: Bool,
   outcome: Outcome,
   before: [Row],
   after: [Row],
 ) -> Bool {
-  outcome.new_rows.size == Int(was_cut)
+  outcome.new_rows.size == Int(is_added)
     and (every row in outcome.new_rows { row.key == key })
     and every row in after {
-      (was_cut and row.key == key) or any was in before { was.key == row.key }
+      (is_added and row.key == key) or any was in before { was.key == row.key }
     }
 }
 

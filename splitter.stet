@@ -130,33 +130,16 @@ pub fn Dimension.start_earlier(edit self, natural_key: Str, date: Date) -> Outco
   }
 
   edit history = @histories.get(natural_key) else fail :unknown_natural_key
-  first = history.row_at(0)
-  prove identical(versions[0], first)
+  prove identical(versions[0], history.row_at(0))
   proof lemmas.every_day_is_covered_from_the_first(versions, date)
-  if first.valid_from <= date { return Outcome {} }
-  if not first.is_closed() and first.changed.is_empty() {
-    history.start_earlier(date)
-    return Outcome { rewritten: [history.row_at(0)] }
-  }
+  if history.row_at(0).valid_from <= date { return Outcome {} }
+  if history.can_move_first_back() { return history.move_first_back(date) }
 
-  front = Row {
-    ..first,
-    key: @next_key,
-    valid_from: date,
-    valid_to: first.valid_from,
-    changed: Set(),
-  }
-
-  @next_key = rows.key_after(front.key) else fail :out_of_keys
-  @natural_keys[front.key] = natural_key
-  history.put_in_front(front)
-  prove every was in versions { @natural_keys.get(was.key) == natural_key }
-  prove every i in 1..history.rows().size { identical(history.rows()[i], versions[i - 1]) }
-  prove every i in 0..history.rows().size {
-    @natural_keys.get(history.rows()[i].key) == natural_key
-  }
-
-  Outcome { new_rows: [front] }
+  key = @next_key
+  @next_key = rows.key_after(key) else fail :out_of_keys
+  @natural_keys[key] = natural_key
+  prove every was in history.rows() { @natural_keys.get(was.key) == natural_key }
+  history.put_version_in_front(key, date)
 }
 
 // Adds one of the warehouse's facts, so that later changes can reassign it. For a new fact, get its
