@@ -117,7 +117,8 @@ pub fn Row.with_carried(self, values: Map<Text, Text?>, origin: Row) -> Row {
 }
 
 // Like `with_carried`, for a run of changes that gave each attribute a list of values, and left the
-// version before this one as `previous`.
+// version before this one as `previous`. The two stay apart, since single changes use that one, and
+// they're the model that extracts are tested against.
 pub fn Row.with_all_carried(
   self,
   given: Map<Text, List<Text?>>,

@@ -1,6 +1,38 @@
-// What each step of `put_rows` does to a History's fields, and proofs that the steps add up.
+// What each step of a cut or an extract does to a History's fields, and proofs that the steps add
+// up.
 
 part of history
+
+// The key of the version that a fact is linked to.
+spec fn History.key_of(self, id: Id<Event>) -> SurrogateKey? {
+  @versions.get(try @links.owner_of(id))?.key
+}
+
+// If a cut moved just the `moving` facts, one move for each of them is all that there are.
+proof fn moves_are_reported(
+  before: History,
+  after: History,
+  moving: [Id<Event>],
+  from: SurrogateKey,
+  to: SurrogateKey,
+  moves: [Reassignment],
+) {
+  require identical(before.events, after.events) and from != to and moves.size == moving.size
+  require moving.all_distinct(id => id)
+  require every id: Id<Event> {
+    after.key_of(id) == if moving.has(id) { some(to) } else { before.key_of(id) }
+  }
+
+  require every i, id in moving {
+    before.events.get(id) is some(event)
+      and before.key_of(id) == from
+      and moves[i] == Reassignment { fact: event.id, from, to }
+  }
+
+  claim rules.reports_facts(moves, before.facts(), after.facts())
+
+  prove every id in moving { before.events.ids().has(id) }
+}
 
 spec fn is_version_from(history: History, date: Date, found: Id<Row>?) -> Bool {
   (if found is some(id) {
@@ -156,6 +188,8 @@ proof fn loose_moves_are_all(
   moves: [Reassignment],
 ) {
   require identical(before.events, after.events) and every id in loose { before.events.has(id) }
+
+  // `facts_for` is ordinary code, where a list has at most this many items. A proof's has no limit.
   require loose.size <= 1 << 48
   require every id: Id<Event> { loose.has(id) or after.key_of(id) == before.key_of(id) }
   require rules.reports_facts(moves, before.facts_for(loose), after.facts_for(loose))

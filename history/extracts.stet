@@ -1,0 +1,235 @@
+// Writes the versions that an extract has drafted into a History.
+//
+// This moves each fact once, however many cuts there are, where changes.stet moves facts for each
+// cut. The two stay apart, since single changes are the model that extracts are tested against.
+
+part of history
+
+// Replaces the versions after the first `kept` with `rows`, which have their keys and first days
+// among them. It only looks at the facts of versions that are cut, and moves each at most once.
+pub fn History.replace_rows(edit self, kept: Size, take rows: List<Row>) -> Outcome {
+  proved require lemmas.can_follow(@rows(), kept, rows)
+  spec before = (old self).rows()
+
+  claim lemmas.is_settled(before, before[..kept] + old rows, @rows())
+  claim rules.reports_rows(result, before, @rows()) and rules.lists_net_rows(result, before)
+  claim rules.reports_facts(result.reassigned, (old self).facts(), @facts())
+  claim @fact_ids() == (old self).fact_ids()
+
+  var outcome = @compare_rows(kept, edit rows)
+  outcome.reassigned = @put_rows(kept, rows)
+  outcome
+}
+
+// Returns the rows that are new or different. The others aren't written, so they're put back just
+// as the warehouse has them, down to the order of their attributes.
+fn History.compare_rows(self, kept: Size, edit rows: List<Row>) -> Outcome {
+  proved require lemmas.can_follow(@rows(), kept, rows)
+  spec past = @rows()[..kept]
+
+  claim lemmas.is_settled(@rows(), past + old rows, past + rows)
+  claim lemmas.can_follow(@rows(), kept, rows)
+  claim rules.reports_rows(result, @rows(), past + rows) and rules.lists_net_rows(result, @rows())
+
+  var outcome = Outcome {}
+  for at in 0..rows.size {
+    invariant lemmas.is_compared_until(at, @rows(), old rows, rows, outcome)
+
+    proof lemmas.unbroken_rows_never_overlap(past + old rows)
+    prove identical((past + old rows)[kept + at], rows[at])
+    position = @position_on(rows[at].valid_from) else panic("the first day stays the same")
+    was = @row_at(position)
+    prove identical(was, @rows()[position])
+    proof lemmas.only_the_covering_version_can_match(@rows(), past + old rows, position, kept + at)
+    if was.key != rows[at].key {
+      outcome.new_rows.push(rows[at])
+    } else if was != rows[at] {
+      outcome.rewritten.push(rows[at])
+    } else {
+      rows[at] = was
+    }
+
+    prove lemmas.settles(@rows(), (old rows)[at], rows[at])
+  }
+
+  proof lemmas.compared_rows_are_reported(@rows(), kept, old rows, rows, outcome)
+  outcome
+}
+
+// Puts `rows` after the first `kept` versions, and returns the moves of facts, in date order.
+fn History.put_rows(edit self, kept: Size, take rows: List<Row>) -> List<Reassignment> {
+  proved require lemmas.can_follow(@rows(), kept, rows)
+  claim identical(@rows(), (old self).rows()[..kept] + old rows)
+  claim rules.reports_facts(result, (old self).facts(), @facts())
+  claim @fact_ids() == (old self).fact_ids()
+
+  ids = rows.map(row => @version_from(row.valid_from))
+  cut = @versions_cut_by(rows, ids)
+  loose = @facts_in(cut)
+  before = @facts_for(loose)
+  proof old_ids_can_be_reused(self, kept, rows, ids)
+  write_rows(edit @versions, edit @order, kept, rows, ids)
+  proof written_rows_follow(old self, @versions, @order, kept, old rows, ids, cut)
+  unlink(edit @links, cut)
+  link_by_date(edit @links, loose, @versions, @order, @events)
+
+  moves = moves_between(before, @facts_for(loose))
+  proof loose_moves_are_all(old self, self, loose, moves)
+  @reclaim_room(loose.size)
+  moves
+}
+
+// Returns the version that begins on a date, if there is one.
+fn History.version_from(self, date: Date) -> Id<Row>? {
+  claim is_version_from(self, date, result)
+
+  id = @order[try @position_on(date)]
+  if @versions.at(id).valid_from == date { id } else { none }
+}
+
+// Returns the versions that `rows` give another end. `ids` has the version that each row replaces.
+fn History.versions_cut_by(self, rows: [Row], ids: [Id<Row>?]) -> Set<Id<Row>> {
+  proved require are_versions_of(self, rows, ids)
+  claim has_cut_versions(self, rows, ids, result)
+
+  var cut = Set<Id<Row>>()
+  for at, row in rows {
+    invariant has_cut_versions(self, rows[..at], ids[..at], cut)
+
+    if ids[at] is some(id) and @versions.at(id).valid_to != row.valid_to { _ = cut.add(id) }
+  }
+
+  cut
+}
+
+// Returns the facts of some versions, in the order they were added.
+fn History.facts_in(self, versions: Set<Id<Row>>) -> List<Id<Event>> {
+  claim result.all_distinct(id => id) and every id in result { @events.has(id) }
+  claim every id: Id<Event> {
+    result.has(id) == (@links.owner_of(id) is some(owner) and versions.has(owner))
+  }
+
+  var found = List<Id<Event>>()
+  for version in versions {
+    invariant found.all_distinct(id => id)
+    invariant every id: Id<Event> {
+      found.has(id)
+        == (@links.owner_of(id) is some(owner) and versions.has(owner) and not _rest.has(owner))
+    }
+
+    found.extend(@links.members_of(version))
+  }
+
+  var numbered = found.map(id => (@events.position_of(id), id))
+  numbered.sort_by(pair => pair.0)
+  numbered.map(pair => pair.1)
+}
+
+// Puts `rows` after the first `kept` versions. One that replaces a version takes over its id.
+fn write_rows(
+  edit versions: IdMap<Row>,
+  edit order: List<Id<Row>>,
+  kept: Size,
+  take rows: List<Row>,
+  ids: [Id<Row>?],
+) {
+  proved require ids.size == rows.size and can_reuse(versions, order, kept, ids)
+  claim are_written(old versions, old order, versions, order, kept, old rows, ids, ids.size)
+
+  order.truncate(kept)
+  for at, row in take rows {
+    invariant are_written(old versions, old order, versions, order, kept, old rows, ids, at)
+
+    if ids[at] is some(id) {
+      versions.at(id) = row
+      order.push(id)
+    } else {
+      order.push(versions.add(row))
+    }
+  }
+}
+
+fn unlink(edit links: Groups<Row, Event>, versions: Set<Id<Row>>) {
+  claim every id: Id<Event> {
+    was = (old links).owner_of(id)
+    links.owner_of(id) == if was is some(owner) and versions.has(owner) { none } else { was }
+  }
+
+  for version in versions {
+    invariant every id: Id<Event> {
+      was = (old links).owner_of(id)
+      links.owner_of(id)
+        == if was is some(owner) and versions.has(owner) and not _rest.has(owner) {
+          none
+        } else {
+          was
+        }
+    }
+
+    _ = links.remove_owner(version)
+  }
+}
+
+// Links each of the `loose` facts to the version that covers its date.
+fn link_by_date(
+  edit links: Groups<Row, Event>,
+  loose: [Id<Event>],
+  versions: IdMap<Row>,
+  order: [Id<Row>],
+  events: IdMap<Event>,
+) {
+  proved require links.joins(versions, events) and every id in order { versions.has(id) }
+  proved require rules.is_unbroken(order.map(id => versions.at(id)))
+  proved require every id in loose {
+    events.get(id) is some(event) and versions.at(order[0]).valid_from <= event.date
+  }
+
+  claim links.joins(versions, events)
+  claim every id: Id<Event> {
+    if loose.has(id) {
+      is_linked(id, links, versions, order, events)
+    } else {
+      links.owner_of(id) == (old links).owner_of(id)
+    }
+  }
+
+  for at, event in loose {
+    invariant links.joins(versions, events)
+    invariant every id: Id<Event> {
+      if loose[..at].has(id) {
+        is_linked(id, links, versions, order, events)
+      } else {
+        links.owner_of(id) == (old links).owner_of(id)
+      }
+    }
+
+    position = position_in(versions, order, events.at(event).date)
+      else panic("a version covers each fact's date")
+    links.put(order[position], event)
+  }
+}
+
+// Returns a move for each fact whose key is different, in date order.
+fn moves_between(before: [Fact], after: [Fact]) -> List<Reassignment> {
+  require before.size == after.size
+  proved require lemmas.are_same_facts(before, after) and rules.has_distinct_ids(before)
+  claim rules.reports_facts(result, before, after)
+
+  var moved = List<(Date, Size)>()
+  for at, was in before {
+    invariant moved.all_distinct(pair => pair.1)
+    invariant every pair in moved { pair.1 < at and before[pair.1].key != after[pair.1].key }
+    invariant every i in 0..at {
+      before[i].key == after[i].key or any pair in moved { pair.1 == i }
+    }
+
+    if was.key != after[at].key { moved.push((was.date, at)) }
+  }
+
+  moved.sort()
+  moved.map(((_, at)) => Reassignment {
+    fact: before[at].id,
+    from: before[at].key,
+    to: after[at].key,
+  })
+}
