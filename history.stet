@@ -3,14 +3,12 @@
 
 part history/changes, history/earlier_starts, history/extracts, history/loading, proofs/history
 
-import idmap { Groups, Id, IdMap }
+import idmap { Id, IdMap }
 import time { Date }
-import ./rules
 import ./lemmas
+import ./links { Event, Links }
 import ./rows { BadFact, BadRows, Change, Fact, FactId, Outcome, Reassignment, Row, SurrogateKey }
-
-// A fact without its key, which is found by following its link.
-type Event { id: FactId, date: Date }
+import ./rules
 
 pub type History {
   versions: IdMap<Row>,
@@ -18,9 +16,7 @@ pub type History {
   // id, so the links of later versions stay as they are.
   order: List<Id<Row>>,
   events: IdMap<Event> = IdMap.new(),
-  links: Groups<Row, Event> = Groups.new(),
-  // How many times a fact has left a group since `links` was last compacted.
-  vacated: Size = 0,
+  links: Links = Links.new(),
 }
   claim every id in @order { @versions.has(id) }
   claim every j in 0..@order.size {
@@ -28,12 +24,12 @@ pub type History {
   }
   claim rules.is_unbroken(@order.map(id => @versions.at(id)))
   claim rules.has_distinct_keys(@order.map(id => @versions.at(id)))
-  claim @links.joins(@versions, @events)
+  claim @links.groups.joins(@versions, @events)
   claim @events.values.all_distinct(event => event.id)
   // Every fact points to a version that covers its date.
   claim every id: Id<Event> {
     if @events.get(id) is some(event) {
-      @links.owner_of(id) is some(owner)
+      @links.groups.owner_of(id) is some(owner)
         and @order.has(owner)
         and @versions.get(owner) is some(row)
         and row.covers(event.date)
@@ -89,7 +85,7 @@ fn History.facts_for(self, ids: [Id<Event>]) -> List<Fact> {
   }
 
   ids.map(id => {
-    owner = @links.owner_of(id) else panic("every fact is linked")
+    owner = @links.groups.owner_of(id) else panic("every fact is linked")
     event = @events.at(id)
     Fact { id: event.id, date: event.date, key: @versions.at(owner).key }
   })
@@ -110,20 +106,7 @@ pub fn History.position_on(self, date: Date) -> Size? {
   claim every i, row in @rows() { rules.is_true_on(row, date) == (result == i) }
 
   proof lemmas.unbroken_rows_never_overlap(@rows())
-  position_in(@versions, @order, date)
-}
-
-fn position_in(versions: IdMap<Row>, order: [Id<Row>], date: Date) -> Size? {
-  proved require every id in order { versions.has(id) }
-  proved require rules.is_unbroken(order.map(id => versions.at(id)))
-  claim (result is none) == (date < versions.at(order[0]).valid_from)
-  claim if result is some(position) {
-    position < order.size and versions.at(order[position]).covers(date)
-  }
-
-  proof lemmas.unbroken_rows_never_overlap(order.map(id => versions.at(id)))
-  begun = order.partition_point(id => versions.at(id).valid_from <= date)
-  if begun == 0 { none } else { begun - 1 }
+  links.position_in(@versions, @order, date)
 }
 
 pub fn History.key_on(self, date: Date) -> SurrogateKey? { @row_at(try @position_on(date)).key }
@@ -142,21 +125,7 @@ pub fn History.add_fact(edit self, fact: Fact) fails BadFact {
   if @row_at(position).key != fact.key { fail :outside_version(fact.id, fact.key) }
 
   event = @events.add(Event { id: fact.id, date: fact.date })
-  @links.put(@order[position], event)
+  @links.add(@order[position], event)
   prove @events.ids() == (old @events).ids() + [event] and @key_of(event) == fact.key
   prove every id in (old @events).ids() { @key_of(id) == (old self).key_of(id) }
-}
-
-// Call this whenever facts have moved. A group never gives back the room of those that leave it,
-// even by `remove_owner`, but a copy has none to spare. Waiting for as many moves as there are
-// facts and versions keeps the copying in proportion to the moves.
-fn History.reclaim_room(edit self, moves: Size) {
-  claim identical(self, History { ..old self, vacated: @vacated })
-
-  if @vacated + moves <= @events.size() + @order.size {
-    @vacated += moves
-  } else {
-    @links = copy @links
-    @vacated = 0
-  }
 }

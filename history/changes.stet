@@ -142,31 +142,21 @@ fn History.cut(edit self, position: Size, later_part: Row) -> List<Reassignment>
   prove lemmas.is_cut(position, later_part, (old self).rows(), after)
   proof lemmas.cut_stays_unbroken(position, later_part, (old self).rows(), after)
 
-  for at, event in moving {
-    invariant @links.joins(@versions, @events)
-    invariant every id: Id<Event> {
-      @links.owner_of(id)
-        == if moving[..at].has(id) { some(later) } else { (old @links).owner_of(id) }
-    }
-
-    @links.put(later, event)
-  }
-
+  @links.move_all(moving, later, @versions, @events)
   prove every id: Id<Event> {
     if @events.get(id) is some(event) {
-      @links.owner_of(id) is some(owner)
+      @links.groups.owner_of(id) is some(owner)
         and @versions.get(owner) is some(row)
         and row.covers(event.date)
     }
   } by {
     cases moving.has(id)
-    cases (old @links).owner_of(id) == earlier
+    cases (old @links).groups.owner_of(id) == earlier
   }
 
   from = @versions.at(earlier).key
   moves = moving.map(id => Reassignment { fact: @events.at(id).id, from, to: later_part.key })
   proof moves_are_reported(old self, self, moving, from, later_part.key, moves)
-  @reclaim_room(moves.size)
   moves
 }
 
@@ -174,8 +164,8 @@ fn History.cut(edit self, position: Size, later_part: Row) -> List<Reassignment>
 fn History.facts_from(self, date: Date, version: Id<Row>) -> List<Id<Event>> {
   claim result.all_distinct(id => id)
   claim every id: Id<Event> {
-    result.has(id) == (@links.owner_of(id) == version and @events.at(id).date >= date)
+    result.has(id) == (@links.groups.owner_of(id) == version and @events.at(id).date >= date)
   }
 
-  @links.members_of(version).filter(id => @events.at(id).date >= date)
+  @links.groups.members_of(version).filter(id => @events.at(id).date >= date)
 }

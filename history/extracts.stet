@@ -1,6 +1,6 @@
 // Writes the versions that an extract has drafted into a History.
 //
-// This moves each fact once, however many cuts there are, where changes.stet moves facts for each
+// This moves each fact once, however many cuts there are, while changes.stet moves facts for each
 // cut. The two stay apart, since single changes are the model that extracts are tested against.
 
 part of history
@@ -70,12 +70,10 @@ fn History.put_rows(edit self, kept: Size, take rows: List<Row>) -> List<Reassig
   proof old_ids_can_be_reused(self, kept, rows, ids)
   write_rows(edit @versions, edit @order, kept, rows, ids)
   proof written_rows_follow(old self, @versions, @order, kept, old rows, ids, cut)
-  unlink(edit @links, cut)
-  link_by_date(edit @links, loose, @versions, @order, @events)
+  @links.relink_by_date(cut, loose, @versions, @order, @events)
 
   moves = moves_between(before, @facts_for(loose))
   proof loose_moves_are_all(old self, self, loose, moves)
-  @reclaim_room(loose.size)
   moves
 }
 
@@ -106,7 +104,7 @@ fn History.versions_cut_by(self, rows: [Row], ids: [Id<Row>?]) -> Set<Id<Row>> {
 fn History.facts_in(self, versions: Set<Id<Row>>) -> List<Id<Event>> {
   claim result.all_distinct(id => id) and every id in result { @events.has(id) }
   claim every id: Id<Event> {
-    result.has(id) == (@links.owner_of(id) is some(owner) and versions.has(owner))
+    result.has(id) == (@links.groups.owner_of(id) is some(owner) and versions.has(owner))
   }
 
   var found = List<Id<Event>>()
@@ -114,10 +112,12 @@ fn History.facts_in(self, versions: Set<Id<Row>>) -> List<Id<Event>> {
     invariant found.all_distinct(id => id)
     invariant every id: Id<Event> {
       found.has(id)
-        == (@links.owner_of(id) is some(owner) and versions.has(owner) and not _rest.has(owner))
+        == (@links.groups.owner_of(id) is some(owner)
+          and versions.has(owner)
+          and not _rest.has(owner))
     }
 
-    found.extend(@links.members_of(version))
+    found.extend(@links.groups.members_of(version))
   }
 
   var numbered = found.map(id => (@events.position_of(id), id))
@@ -146,66 +146,6 @@ fn write_rows(
     } else {
       order.push(versions.add(row))
     }
-  }
-}
-
-fn unlink(edit links: Groups<Row, Event>, versions: Set<Id<Row>>) {
-  claim every id: Id<Event> {
-    was = (old links).owner_of(id)
-    links.owner_of(id) == if was is some(owner) and versions.has(owner) { none } else { was }
-  }
-
-  for version in versions {
-    invariant every id: Id<Event> {
-      was = (old links).owner_of(id)
-      links.owner_of(id)
-        == if was is some(owner) and versions.has(owner) and not _rest.has(owner) {
-          none
-        } else {
-          was
-        }
-    }
-
-    _ = links.remove_owner(version)
-  }
-}
-
-// Links each of the `loose` facts to the version that covers its date.
-fn link_by_date(
-  edit links: Groups<Row, Event>,
-  loose: [Id<Event>],
-  versions: IdMap<Row>,
-  order: [Id<Row>],
-  events: IdMap<Event>,
-) {
-  proved require links.joins(versions, events) and every id in order { versions.has(id) }
-  proved require rules.is_unbroken(order.map(id => versions.at(id)))
-  proved require every id in loose {
-    events.get(id) is some(event) and versions.at(order[0]).valid_from <= event.date
-  }
-
-  claim links.joins(versions, events)
-  claim every id: Id<Event> {
-    if loose.has(id) {
-      is_linked(id, links, versions, order, events)
-    } else {
-      links.owner_of(id) == (old links).owner_of(id)
-    }
-  }
-
-  for at, event in loose {
-    invariant links.joins(versions, events)
-    invariant every id: Id<Event> {
-      if loose[..at].has(id) {
-        is_linked(id, links, versions, order, events)
-      } else {
-        links.owner_of(id) == (old links).owner_of(id)
-      }
-    }
-
-    position = position_in(versions, order, events.at(event).date)
-      else panic("a version covers each fact's date")
-    links.put(order[position], event)
   }
 }
 

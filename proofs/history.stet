@@ -5,7 +5,7 @@ part of history
 
 // The key of the version that a fact is linked to.
 spec fn History.key_of(self, id: Id<Event>) -> SurrogateKey? {
-  @versions.get(try @links.owner_of(id))?.key
+  @versions.get(try @links.groups.owner_of(id))?.key
 }
 
 // If a cut moved just the `moving` facts, one move for each of them is all that there are.
@@ -98,20 +98,6 @@ spec fn are_written(
       identical(versions.get(order[i]), some(rows[i - kept]))
         and if ids[i - kept] is some(id) { order[i] == id } else { not old_versions.has(order[i]) }
     }
-}
-
-spec fn is_linked(
-  id: Id<Event>,
-  links: Groups<Row, Event>,
-  versions: IdMap<Row>,
-  order: [Id<Row>],
-  events: IdMap<Event>,
-) -> Bool {
-  events.get(id) is some(event)
-    and links.owner_of(id) is some(owner)
-    and order.has(owner)
-    and versions.get(owner) is some(row)
-    and row.covers(event.date)
 }
 
 proof fn old_ids_can_be_reused(history: History, kept: Int, rows: [Row], ids: [Id<Row>?]) {
