@@ -9,10 +9,12 @@ import time { Date }
 import ./lemmas
 import ./rows { Record, Row, SurrogateKey }
 import ./rules
+import ./tails
 
 pub type Draft {
-  // The versions before the extract, from one that begins by the earliest record to the latest. A
-  // new member has none.
+  // The position of the version that covers the earliest record. Those before it can't change.
+  pub readonly start: Size,
+  // The member's versions from `start` on, as they were before the extract. A new member has none.
   pub readonly original: List<Row>,
   // How many of those have been put in `rows`.
   reached: Size,
@@ -33,14 +35,16 @@ pub type Draft {
   claim marks_the_first(@original, @rows)
   claim spares_the_past(@taken, @original, @reached, @rows, @carried)
 
-pub fn Draft.new(take original: List<Row>) -> Draft {
+pub fn Draft.new(start: Size, take original: List<Row>) -> Draft {
   proved require original.is_empty() or rules.is_unbroken(original)
   proved require rules.has_distinct_keys(original) and is_one_member(original, original)
-  claim identical(result.original, old original) and result.taken.is_empty()
+  claim result.start == start
+    and identical(result.original, old original)
+    and result.taken.is_empty()
   claim identical(result.rows, (old original).first_items(1))
 
   rows = copy original.first_items(1)
-  Draft { original, reached: rows.size, rows }
+  Draft { start, original, reached: rows.size, rows }
 }
 
 // Takes the next record by date. Returns true if that started a version, which has `new_key`.
@@ -135,7 +139,7 @@ pub fn Draft.into_rows(take self) -> List<Row> { @rows }
 // Puts the next original version in `rows`, with the values that are carried into it.
 fn Draft.advance(edit self) {
   require @reached < @original.size
-  claim identical(@original, old @original) and identical(@taken, old @taken)
+  claim @has_origin_of(old self) and identical(@taken, old @taken)
   claim @reached == old @reached + 1 and @rows.size == old @rows.size + 1
   claim identical(@rows[..@rows.size - 1], old @rows)
   claim @rows[@rows.size - 1].has_place_of(@original[old @reached])
@@ -176,8 +180,13 @@ pub spec fn Draft.is_ready_for(self, record: Record) -> Bool {
     and every earlier in @taken { earlier.date < record.date }
 }
 
+// Both drafts began with the same tail.
+pub spec fn Draft.has_origin_of(self, other: Draft) -> Bool {
+  @start == other.start and identical(@original, other.original)
+}
+
 pub spec fn Draft.adds(self, record: Record, before: Draft) -> Bool {
-  identical(@original, before.original)
+  @has_origin_of(before)
     and identical(@taken, before.taken + [record])
     and @belongs_to(record.natural_key)
     and @rows.size > 0
@@ -185,7 +194,7 @@ pub spec fn Draft.adds(self, record: Record, before: Draft) -> Bool {
 }
 
 pub spec fn Draft.finishes(self, before: Draft) -> Bool {
-  identical(@original, before.original)
+  @has_origin_of(before)
     and identical(@taken, before.taken)
     and (before.rows.is_empty() or @is_finished())
     and (every key: SurrogateKey { @has_key(key) == before.has_key(key) })
@@ -194,24 +203,18 @@ pub spec fn Draft.finishes(self, before: Draft) -> Bool {
     }
 }
 
-// All of a member's versions, once the rows have taken the place of the original ones.
-pub spec fn Draft.applied_to(self, versions: [Row]) -> [Row] {
-  versions[..max(versions.size - @original.size, 0)] + @rows
-}
-
-// The draft began with the last of the versions, and has no key of an earlier one.
-pub spec fn Draft.is_of(self, versions: [Row]) -> Bool {
-  (versions.size == 0 or rules.is_unbroken(versions))
-    and rules.has_distinct_keys(versions)
-    and lemmas.is_tail(@original, versions)
-    and every i in 0..versions.size - @original.size { not rules.has_key(@rows, versions[i].key) }
+// The draft began with a tail of the versions, and hasn't taken the key of one before that.
+pub spec fn Draft.reworks_tail_of(self, versions: [Row]) -> Bool {
+  tails.is_tail(@start, @original, versions)
+    and every i in 0..@start { not rules.has_key(@rows, versions[i].key) }
 }
 
 // What `finish` leaves: a whole history that has each record's values, and is otherwise as it was.
 pub proof fn is_right(draft: Draft, before: [Row]) {
-  require draft.is_finished() and draft.is_of(before)
+  require draft.is_finished() and draft.reworks_tail_of(before)
+  require (before.is_empty() or rules.is_unbroken(before)) and rules.has_distinct_keys(before)
 
-  spec after = draft.applied_to(before)
+  spec after = tails.spliced(draft.start, draft.rows, before)
 
   claim rules.is_unbroken(after) and rules.has_distinct_keys(after)
   claim rules.keeps_history(draft.taken, before, after)
@@ -223,13 +226,12 @@ pub proof fn is_right(draft: Draft, before: [Row]) {
   }
 
   tail_is_right(draft)
-  kept = before.size - draft.original.size
-  if kept == 0 {
+  if draft.start == 0 {
     prove identical(before, draft.original) and identical(after, draft.rows)
   } else {
-    splice_is_unbroken(kept, draft.original, draft.rows, before, after)
-    splice_alters_only(draft.taken, kept, draft.original, draft.rows, before, after)
-    splice_forgets_no_change(kept, draft.original, draft.rows, before, after)
-    splice_has_the_records(draft.taken, kept, draft.original, draft.rows, before, after)
+    splice_is_unbroken(draft.start, draft.original, draft.rows, before)
+    splice_alters_only(draft.taken, draft.start, draft.original, draft.rows, before)
+    splice_forgets_no_change(draft.start, draft.original, draft.rows, before)
+    splice_has_the_records(draft.taken, draft.start, draft.original, draft.rows, before)
   }
 }

@@ -2,7 +2,7 @@ import ./tests/helpers { ann_rows, changing, key, record, version }
 
 // New versions get the keys from 10 on.
 fn drafted(original: List<Row>, records: [Record]) -> List<Row> {
-  var draft = Draft.new(original), next_key = 10
+  var draft = Draft.new(start: 0, original), next_key = 10
   for next in records {
     if draft.add(next, key(next_key)) { next_key += 1 }
   }

@@ -155,7 +155,7 @@ pub spec fn are_filled(
   opaque
   (every natural_key: Text { drafts.has(natural_key) == started.has(natural_key) })
     and every natural_key, filled in drafts {
-      identical(filled.original, started[natural_key].original)
+      filled.has_origin_of(started[natural_key])
         and filled.is_finished()
         and filled.belongs_to(natural_key)
         and has_records_of(natural_key, entries, filled.taken)

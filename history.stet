@@ -9,6 +9,7 @@ import ./lemmas
 import ./links { Event, Links }
 import ./rows { BadFact, BadRows, Change, Fact, FactId, Outcome, Reassignment, Row, SurrogateKey }
 import ./rules
+import ./tails
 
 pub type History {
   versions: IdMap<Row>,
@@ -45,20 +46,12 @@ pub fn History.rows(self) -> List<Row> {
   @order.map(id => @versions.at(id))
 }
 
-pub fn History.size(self) -> Size {
-  claim result == @rows().size
+// Returns the versions from position `start` on.
+pub fn History.tail(self, start: Size) -> List<Row> {
+  require start < @order.size
+  claim tails.is_tail(start, result, @rows())
 
-  @order.size
-}
-
-// Returns the version that covers a date and those after it, or all if the date is before the
-// first.
-pub fn History.rows_from(self, date: Date) -> List<Row> {
-  claim lemmas.is_tail(result, @rows())
-  claim result.size == @rows().size or result[0].valid_from <= date
-
-  first = @position_on(date) else return @rows()
-  @order[first..].map(id => @versions.at(id))
+  @order[start..].map(id => @versions.at(id))
 }
 
 // Returns the facts in the order they were added.

@@ -3,6 +3,7 @@
 
 import time { Date }
 import ./rows { Change, Fact, Outcome, Row, SurrogateKey }
+import ./tails
 import ./rules {
   all_belong_to, all_fit, covers, fills_in_changed, fits_among, has_distinct_keys, has_key,
   has_two_versions_on, is_carried, is_in_date_order, is_marked, is_named, is_true_on, is_unbroken,
@@ -235,33 +236,6 @@ pub proof fn rows_are_listed_once(
   prove has_distinct_keys(outcome.rewritten)
 }
 
-// `rows` is a whole history from the same first day, and has each old version's key and first day.
-pub spec fn can_replace(before: [Row], rows: [Row]) -> Bool {
-  is_unbroken(rows)
-    and has_distinct_keys(rows)
-    and keeps_versions(before, rows)
-    and (before.size == 0 or rows[0].valid_from == before[0].valid_from)
-}
-
-// `tail` is the last of the versions, and has one unless there are none.
-pub spec fn is_tail(tail: [Row], versions: [Row]) -> Bool {
-  tail.size <= versions.size
-    and (tail.size > 0 or versions.size == 0)
-    and identical(tail, versions[versions.size - tail.size..])
-}
-
-// The first `kept` versions and then `rows` can replace the old versions.
-pub spec fn can_follow(before: [Row], kept: Int, rows: [Row]) -> Bool {
-  0 <= kept <= before.size and can_replace(before, before[..kept] + rows)
-}
-
-pub proof fn later_versions_are_in_the_rows(before: [Row], kept: Int, rows: [Row], i: Int) {
-  require has_distinct_keys(before) and can_follow(before, kept, rows) and kept <= i < before.size
-  claim any row in rows {
-    row.key == before[i].key and row.valid_from == before[i].valid_from
-  }
-}
-
 // `after` equals `rows`, and a row that equals an old version is that very version.
 pub spec fn is_settled(before: [Row], rows: [Row], after: [Row]) -> Bool {
   after.size == rows.size and every i in 0..rows.size { settles(before, rows[i], after[i]) }
@@ -298,7 +272,8 @@ pub proof fn only_the_covering_version_can_match(
   position: Int,
   at: Int,
 ) {
-  require is_unbroken(before) and can_replace(before, rows)
+  require is_unbroken(before) and is_unbroken(rows) and has_distinct_keys(rows)
+  require keeps_versions(before, rows)
   require 0 <= position < before.size and 0 <= at < rows.size
   require is_true_on(before[position], rows[at].valid_from)
 
@@ -313,28 +288,29 @@ pub proof fn only_the_covering_version_can_match(
 
 pub proof fn compared_rows_are_reported(
   before: [Row],
-  kept: Int,
+  start: Int,
   rows: [Row],
   after: [Row],
   outcome: Outcome,
 ) {
-  require is_unbroken(before) and can_follow(before, kept, rows)
+  require is_unbroken(before) and tails.can_splice(start, rows, before)
   require is_compared_until(rows.size, before, rows, after, outcome)
 
-  spec past = before[..kept]
+  spec drafted = tails.spliced(start, rows, before)
+  spec stored = tails.spliced(start, after, before)
 
-  claim is_settled(before, past + rows, past + after)
-  claim can_follow(before, kept, after)
-  claim reports_rows(outcome, before, past + after)
+  claim is_settled(before, drafted, stored)
+  claim tails.can_splice(start, after, before)
+  claim reports_rows(outcome, before, stored)
   claim lists_net_rows(outcome, before)
 
   unbroken_rows_never_overlap(before)
-  unbroken_rows_never_overlap(past + rows)
-  prove every row in past { settles(before, row, row) }
+  unbroken_rows_never_overlap(drafted)
+  prove every row in before[..start] { settles(before, row, row) }
   prove every i in 0..rows.size { after[i].has_place_of(rows[i]) }
-  prove every i in 0..kept + rows.size { (past + after)[i].has_place_of((past + rows)[i]) }
+  prove every i in 0..start + rows.size { stored[i].has_place_of(drafted[i]) }
   prove every i, row in rows {
-    identical((past + rows)[kept + i], row) and identical((past + after)[kept + i], after[i])
+    identical(drafted[start + i], row) and identical(stored[start + i], after[i])
   }
 
   filter_keeps_order(rows, row => has_key(before, row.key) and not before.has(row))

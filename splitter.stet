@@ -12,6 +12,7 @@ import ./history { History }
 import ./lemmas
 import ./rows
 import ./rules
+import ./tails
 
 pub type SurrogateKey = rows.SurrogateKey
 pub type FactId = rows.FactId

@@ -5,42 +5,43 @@
 
 part of history
 
-// Replaces the versions after the first `kept` with `rows`, which have their keys and first days
-// among them. It only looks at the facts of versions that are cut, and moves each at most once.
-pub fn History.replace_rows(edit self, kept: Size, take rows: List<Row>) -> Outcome {
-  proved require lemmas.can_follow(@rows(), kept, rows)
+// Replaces the versions from `start` on with `rows`, which have their keys and first days among
+// them. It only looks at the facts of versions that are cut, and moves each at most once.
+pub fn History.replace_rows(edit self, start: Size, take rows: List<Row>) -> Outcome {
+  proved require tails.can_splice(start, rows, @rows())
   spec before = (old self).rows()
 
-  claim lemmas.is_settled(before, before[..kept] + old rows, @rows())
+  claim lemmas.is_settled(before, tails.spliced(start, old rows, before), @rows())
   claim rules.reports_rows(result, before, @rows()) and rules.lists_net_rows(result, before)
   claim rules.reports_facts(result.reassigned, (old self).facts(), @facts())
   claim @fact_ids() == (old self).fact_ids()
 
-  var outcome = @compare_rows(kept, edit rows)
-  outcome.reassigned = @put_rows(kept, rows)
+  var outcome = @compare_rows(start, edit rows)
+  outcome.reassigned = @put_rows(start, rows)
   outcome
 }
 
 // Returns the rows that are new or different. The others aren't written, so they're put back just
 // as the warehouse has them, down to the order of their attributes.
-fn History.compare_rows(self, kept: Size, edit rows: List<Row>) -> Outcome {
-  proved require lemmas.can_follow(@rows(), kept, rows)
-  spec past = @rows()[..kept]
+fn History.compare_rows(self, start: Size, edit rows: List<Row>) -> Outcome {
+  proved require tails.can_splice(start, rows, @rows())
+  spec drafted = tails.spliced(start, old rows, @rows())
 
-  claim lemmas.is_settled(@rows(), past + old rows, past + rows)
-  claim lemmas.can_follow(@rows(), kept, rows)
-  claim rules.reports_rows(result, @rows(), past + rows) and rules.lists_net_rows(result, @rows())
+  claim lemmas.is_settled(@rows(), drafted, tails.spliced(start, rows, @rows()))
+  claim tails.can_splice(start, rows, @rows())
+  claim rules.reports_rows(result, @rows(), tails.spliced(start, rows, @rows()))
+    and rules.lists_net_rows(result, @rows())
 
   var outcome = Outcome {}
   for at in 0..rows.size {
     invariant lemmas.is_compared_until(at, @rows(), old rows, rows, outcome)
 
-    proof lemmas.unbroken_rows_never_overlap(past + old rows)
-    prove identical((past + old rows)[kept + at], rows[at])
+    proof lemmas.unbroken_rows_never_overlap(drafted)
+    prove identical(drafted[start + at], rows[at])
     position = @position_on(rows[at].valid_from) else panic("the first day stays the same")
     was = @row_at(position)
     prove identical(was, @rows()[position])
-    proof lemmas.only_the_covering_version_can_match(@rows(), past + old rows, position, kept + at)
+    proof lemmas.only_the_covering_version_can_match(@rows(), drafted, position, start + at)
     if was.key != rows[at].key {
       outcome.new_rows.push(rows[at])
     } else if was != rows[at] {
@@ -52,14 +53,15 @@ fn History.compare_rows(self, kept: Size, edit rows: List<Row>) -> Outcome {
     prove lemmas.settles(@rows(), (old rows)[at], rows[at])
   }
 
-  proof lemmas.compared_rows_are_reported(@rows(), kept, old rows, rows, outcome)
+  proof lemmas.compared_rows_are_reported(@rows(), start, old rows, rows, outcome)
   outcome
 }
 
-// Puts `rows` after the first `kept` versions, and returns the moves of facts, in date order.
-fn History.put_rows(edit self, kept: Size, take rows: List<Row>) -> List<Reassignment> {
-  proved require lemmas.can_follow(@rows(), kept, rows)
-  claim identical(@rows(), (old self).rows()[..kept] + old rows)
+// Puts `rows` in place of the versions from `start` on, and returns the moves of facts, in date
+// order.
+fn History.put_rows(edit self, start: Size, take rows: List<Row>) -> List<Reassignment> {
+  proved require tails.can_splice(start, rows, @rows())
+  claim identical(@rows(), tails.spliced(start, old rows, (old self).rows()))
   claim rules.reports_facts(result, (old self).facts(), @facts())
   claim @fact_ids() == (old self).fact_ids()
 
@@ -67,9 +69,9 @@ fn History.put_rows(edit self, kept: Size, take rows: List<Row>) -> List<Reassig
   cut = @versions_cut_by(rows, ids)
   loose = @facts_in(cut)
   before = @facts_for(loose)
-  proof old_ids_can_be_reused(self, kept, rows, ids)
-  write_rows(edit @versions, edit @order, kept, rows, ids)
-  proof written_rows_follow(old self, @versions, @order, kept, old rows, ids, cut)
+  proof old_ids_can_be_reused(self, start, rows, ids)
+  write_rows(edit @versions, edit @order, start, rows, ids)
+  proof written_rows_follow(old self, @versions, @order, start, old rows, ids, cut)
   @links.relink_by_date(cut, loose, @versions, @order, @events)
 
   moves = moves_between(before, @facts_for(loose))
@@ -125,20 +127,21 @@ fn History.facts_in(self, versions: Set<Id<Row>>) -> List<Id<Event>> {
   numbered.map(pair => pair.1)
 }
 
-// Puts `rows` after the first `kept` versions. One that replaces a version takes over its id.
+// Puts `rows` in place of the versions from `start` on. One that replaces a version takes over its
+// id.
 fn write_rows(
   edit versions: IdMap<Row>,
   edit order: List<Id<Row>>,
-  kept: Size,
+  start: Size,
   take rows: List<Row>,
   ids: [Id<Row>?],
 ) {
-  proved require ids.size == rows.size and can_reuse(versions, order, kept, ids)
-  claim are_written(old versions, old order, versions, order, kept, old rows, ids, ids.size)
+  proved require ids.size == rows.size and can_reuse(versions, order, start, ids)
+  claim are_written(old versions, old order, versions, order, start, old rows, ids, ids.size)
 
-  order.truncate(kept)
+  order.truncate(start)
   for at, row in take rows {
-    invariant are_written(old versions, old order, versions, order, kept, old rows, ids, at)
+    invariant are_written(old versions, old order, versions, order, start, old rows, ids, at)
 
     if ids[at] is some(id) {
       versions.at(id) = row

@@ -346,53 +346,48 @@ proof fn tail_is_right(draft: Draft) {
   claim keeps_ended(draft.taken, draft.original, draft.rows)
 }
 
-// `tail` is what comes after the first `kept` of the versions.
-spec fn follows(kept: Int, tail: [Row], versions: [Row]) -> Bool {
-  kept >= 0
-    and versions.size == kept + tail.size
-    and (every i, row in tail { identical(versions[kept + i], row) })
-    and every i in kept..versions.size { identical(versions[i], tail[i - kept]) }
+// The rows go from the original versions' first day to the open end.
+spec fn covers_same_days(original: [Row], rows: [Row]) -> Bool {
+  original.size > 0 and rules.is_unbroken(rows) and rows[0].valid_from == original[0].valid_from
 }
 
-// `after` is `before` with `rows` in place of `original`, which has some versions before it.
-spec fn is_spliced(kept: Int, original: [Row], rows: [Row], before: [Row], after: [Row]) -> Bool {
-  kept > 0
-    and original.size > 0
-    and follows(kept, original, before)
-    and follows(kept, rows, after)
-    and (every i in 0..kept { identical(after[i], before[i]) })
-    and rules.is_unbroken(before)
-    and rules.is_unbroken(rows)
-    and rows[0].valid_from == original[0].valid_from
-}
+// Each of these lemmas carries what's known of a draft's tail over to the member's whole history.
+proof fn splice_is_unbroken(start: Int, original: [Row], rows: [Row], before: [Row]) {
+  spec after = tails.spliced(start, rows, before)
 
-proof fn splice_is_unbroken(kept: Int, original: [Row], rows: [Row], before: [Row], after: [Row]) {
-  require is_spliced(kept, original, rows, before, after) and rules.keeps_versions(original, rows)
+  require start > 0 and tails.is_tail(start, original, before) and rules.is_unbroken(before)
+  require covers_same_days(original, rows) and rules.keeps_versions(original, rows)
   require rules.has_distinct_keys(before) and rules.has_distinct_keys(rows)
-  require every i in 0..kept { not rules.has_key(rows, before[i].key) }
+  require every i in 0..start { not rules.has_key(rows, before[i].key) }
+
   claim rules.is_unbroken(after) and rules.has_distinct_keys(after)
   claim rules.keeps_versions(before, after)
+
+  tails.splicing_replaces_just_the_tail(start, rows, before)
 }
 
 proof fn splice_alters_only(
   taken: [Record],
-  kept: Int,
+  start: Int,
   original: [Row],
   rows: [Row],
   before: [Row],
-  after: [Row],
 ) {
-  require is_spliced(kept, original, rows, before, after)
-    and rules.alters_only(taken, original, rows)
+  spec after = tails.spliced(start, rows, before)
+
+  require start > 0 and tails.is_tail(start, original, before) and rules.is_unbroken(before)
+  require covers_same_days(original, rows) and rules.alters_only(taken, original, rows)
   require every record in taken { rules.is_true_in(record, rows) }
+
   claim rules.alters_only(taken, before, after)
 
+  tails.splicing_replaces_just_the_tail(start, rows, before)
   lemmas.unbroken_rows_never_overlap(before)
   lemmas.unbroken_rows_never_overlap(rows)
-  prove every record in taken { before[kept].valid_from <= record.date }
-  prove every i in kept + 1..before.size {
+  prove every record in taken { before[start].valid_from <= record.date }
+  prove every i in start + 1..before.size {
     every name: Text {
-      rules.changes_at(before, i, name) == rules.changes_at(original, i - kept, name)
+      rules.changes_at(before, i, name) == rules.changes_at(original, i - start, name)
     }
   }
 
@@ -405,23 +400,22 @@ proof fn splice_alters_only(
   prove every i in 0..after.size {
     every j in 0..before.size {
       if rules.is_true_on(before[j], after[i].valid_from) {
-        if i < kept { j == i } else { j >= kept }
+        if i < start { j == i } else { j >= start }
       }
     }
   }
 }
 
-proof fn splice_forgets_no_change(
-  kept: Int,
-  original: [Row],
-  rows: [Row],
-  before: [Row],
-  after: [Row],
-) {
-  require is_spliced(kept, original, rows, before, after) and rules.is_unbroken(after)
+proof fn splice_forgets_no_change(start: Int, original: [Row], rows: [Row], before: [Row]) {
+  spec after = tails.spliced(start, rows, before)
+
+  require start > 0 and tails.is_tail(start, original, before) and rules.is_unbroken(before)
+  require covers_same_days(original, rows) and rules.is_unbroken(after)
   require rules.forgets_no_change(original, rows) and marks_the_first(original, rows)
+
   claim rules.forgets_no_change(before, after)
 
+  tails.splicing_replaces_just_the_tail(start, rows, before)
   lemmas.unbroken_rows_never_overlap(before)
   lemmas.unbroken_rows_never_overlap(after)
   prove every j in 0..before.size {
@@ -433,34 +427,38 @@ proof fn splice_forgets_no_change(
       }
     }
   } by {
-    if j < kept {
+    if j < start {
       prove i == j
-    } else if j == kept {
-      prove i == kept
+    } else if j == start {
+      prove i == start
       prove if rules.changes_at(original, 0, name) { rules.changes_at(rows, 0, name) }
     } else {
-      prove i > kept and rules.changes_at(original, j - kept, name)
-      prove rules.changes_at(rows, i - kept, name)
+      prove i > start and rules.changes_at(original, j - start, name)
+      prove rules.changes_at(rows, i - start, name)
     }
   }
 }
 
 proof fn splice_has_the_records(
   taken: [Record],
-  kept: Int,
+  start: Int,
   original: [Row],
   rows: [Row],
   before: [Row],
-  after: [Row],
 ) {
-  require is_spliced(kept, original, rows, before, after) and keeps_ended(taken, original, rows)
+  spec after = tails.spliced(start, rows, before)
+
+  require start > 0 and tails.is_tail(start, original, before) and rules.is_unbroken(before)
+  require covers_same_days(original, rows) and keeps_ended(taken, original, rows)
   require every record in taken { rules.is_true_in(record, rows) }
+
   claim every record in taken { rules.is_true_in(record, after) }
   claim keeps_ended(taken, before, after)
 
+  tails.splicing_replaces_just_the_tail(start, rows, before)
   lemmas.unbroken_rows_never_overlap(before)
   lemmas.unbroken_rows_never_overlap(rows)
-  prove every record in taken { before[kept].valid_from <= record.date }
+  prove every record in taken { before[start].valid_from <= record.date }
   prove every record in taken {
     if rules.is_true_in(record, before) { rules.is_true_in(record, original) }
   }

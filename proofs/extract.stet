@@ -33,8 +33,7 @@ spec fn have_taken(
   0 <= end <= entries.size
     and (every natural_key: Text { drafts.has(natural_key) == started.has(natural_key) })
     and every natural_key, one in drafts {
-      identical(one.original, started[natural_key].original)
-        and has_taken(natural_key, entries, end, one)
+      one.has_origin_of(started[natural_key]) and has_taken(natural_key, entries, end, one)
     }
 }
 

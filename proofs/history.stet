@@ -58,12 +58,12 @@ spec fn has_cut_versions(
   }
 }
 
-// No id comes up twice among the first `kept` versions and those that rows replace.
-spec fn can_reuse(versions: IdMap<Row>, order: [Id<Row>], kept: Int, ids: [Id<Row>?]) -> Bool {
-  0 <= kept <= order.size and are_distinct_in(versions, order) and every j in 0..ids.size {
+// No id comes up twice among the versions before `start` and those that rows replace.
+spec fn can_reuse(versions: IdMap<Row>, order: [Id<Row>], start: Int, ids: [Id<Row>?]) -> Bool {
+  0 <= start <= order.size and are_distinct_in(versions, order) and every j in 0..ids.size {
     if ids[j] is some(id) {
       versions.has(id)
-        and (every i in 0..kept { order[i] != id })
+        and (every i in 0..start { order[i] != id })
         and every i in 0..j { ids[i] != id }
     }
   }
@@ -75,38 +75,38 @@ spec fn are_distinct_in(versions: IdMap<Row>, order: [Id<Row>]) -> Bool {
   }
 }
 
-// The first `kept` versions are as they were, and the rows before `end` follow them.
+// The versions before `start` are as they were, and the rows before `end` follow them.
 spec fn are_written(
   old_versions: IdMap<Row>,
   old_order: [Id<Row>],
   versions: IdMap<Row>,
   order: [Id<Row>],
-  kept: Int,
+  start: Int,
   rows: [Row],
   ids: [Id<Row>?],
   end: Int,
 ) -> Bool {
-  0 <= kept <= old_order.size
+  0 <= start <= old_order.size
     and 0 <= end <= rows.size == ids.size
-    and order.size == kept + end
+    and order.size == start + end
     and are_distinct_in(versions, order)
     and (every id: Id<Row> { versions.has(id) or not old_versions.has(id) })
-    and (every i in 0..kept {
+    and (every i in 0..start {
       order[i] == old_order[i] and identical(versions.get(order[i]), old_versions.get(order[i]))
     })
-    and every i in kept..order.size {
-      identical(versions.get(order[i]), some(rows[i - kept]))
-        and if ids[i - kept] is some(id) { order[i] == id } else { not old_versions.has(order[i]) }
+    and every i in start..order.size {
+      identical(versions.get(order[i]), some(rows[i - start]))
+        and if ids[i - start] is some(id) { order[i] == id } else { not old_versions.has(order[i]) }
     }
 }
 
-proof fn old_ids_can_be_reused(history: History, kept: Int, rows: [Row], ids: [Id<Row>?]) {
-  require lemmas.can_follow(history.rows(), kept, rows) and are_versions_of(history, rows, ids)
-  claim can_reuse(history.versions, history.order, kept, ids)
+proof fn old_ids_can_be_reused(history: History, start: Int, rows: [Row], ids: [Id<Row>?]) {
+  require tails.can_splice(start, rows, history.rows()) and are_versions_of(history, rows, ids)
+  claim can_reuse(history.versions, history.order, start, ids)
 
-  whole = history.rows()[..kept] + rows
+  whole = tails.spliced(start, rows, history.rows())
   lemmas.unbroken_rows_never_overlap(whole)
-  prove every i in 0..kept { identical(whole[i], history.versions.at(history.order[i])) }
+  prove every i in 0..start { identical(whole[i], history.versions.at(history.order[i])) }
   prove every j in 0..rows.size {
     every i in 0..j { rows[i].valid_from < rows[j].valid_from }
   }
@@ -132,31 +132,31 @@ proof fn written_rows_follow(
   before: History,
   versions: IdMap<Row>,
   order: [Id<Row>],
-  kept: Int,
+  start: Int,
   rows: [Row],
   ids: [Id<Row>?],
   cut: Set<Id<Row>>,
 ) {
-  require lemmas.can_follow(before.rows(), kept, rows) and are_versions_of(before, rows, ids)
+  require tails.can_splice(start, rows, before.rows()) and are_versions_of(before, rows, ids)
   require has_cut_versions(before, rows, ids, cut)
-  require are_written(before.versions, before.order, versions, order, kept, rows, ids, ids.size)
-  claim identical(order.map(id => versions.at(id)), before.rows()[..kept] + rows)
+  require are_written(before.versions, before.order, versions, order, start, rows, ids, ids.size)
+  claim identical(order.map(id => versions.at(id)), tails.spliced(start, rows, before.rows()))
   claim every id in before.order { survives(id, before, versions, order, cut) }
   claim every id: Id<Event> {
     if before.events.get(id) is some(event) { versions.at(order[0]).valid_from <= event.date }
   }
 
-  whole = before.rows()[..kept] + rows
+  whole = tails.spliced(start, rows, before.rows())
   lemmas.unbroken_rows_never_overlap(before.rows())
   prove every i in 0..order.size { identical(versions.at(order[i]), whole[i]) }
   prove every i in 0..before.order.size {
     survives(before.order[i], before, versions, order, cut)
   } by {
-    if i < kept {
+    if i < start {
       prove order[i] == before.order[i]
     } else {
       was = before.rows()[i]
-      lemmas.later_versions_are_in_the_rows(before.rows(), kept, rows, i)
+      tails.later_versions_are_in_the_tail(start, rows, before.rows(), i)
       if rows.find_where(row => row.key == was.key and row.valid_from == was.valid_from)
           is some(at) {
         prove is_version_from(before, was.valid_from, ids[at])

@@ -74,10 +74,10 @@ spec fn are_no_later(dates: Map<Text, Date>, entries: [Entry]) -> Bool {
 
 // The draft has taken nothing yet, and leaves out no version that covers `date` or a later day.
 spec fn is_begun(started: Draft, versions: [Row], date: Date) -> Bool {
-  lemmas.is_tail(started.original, versions)
+  tails.is_tail(started.start, started.original, versions)
     and identical(started.rows, started.original.first_items(1))
     and started.taken.is_empty()
-    and (started.original.size == versions.size or started.original[0].valid_from <= date)
+    and (started.start == 0 or started.original[0].valid_from <= date)
 }
 
 // Just the members that an entry differs from have drafts, which start from their versions.
@@ -99,14 +99,13 @@ spec fn are_needed(dimension: Dimension, entries: [Entry], drafts: Map<Text, Dra
 // The finished draft gives its member a whole history.
 spec fn Dimension.is_completed_by(self, natural_key: Text, finished: Draft) -> Bool {
   versions = @versions_of(natural_key)
-  finished.original.size <= versions.size
-    and lemmas.can_replace(versions, finished.applied_to(versions))
-    and rules.all_belong_to(natural_key, finished.applied_to(versions))
+  tails.can_splice(finished.start, finished.rows, versions)
+    and rules.all_belong_to(natural_key, tails.spliced(finished.start, finished.rows, versions))
 }
 
 spec fn Dimension.can_take(self, natural_key: Text, finished: Draft) -> Bool {
   @is_completed_by(natural_key, finished)
-    and every row in finished.applied_to(@versions_of(natural_key)) {
+    and every row in tails.spliced(finished.start, finished.rows, @versions_of(natural_key)) {
       @is_free_for(natural_key, row.key)
     }
 }
@@ -141,7 +140,7 @@ spec fn is_drafted(
   if applied is some(finished) {
     lemmas.is_settled(
       before.versions_of(natural_key),
-      finished.applied_to(before.versions_of(natural_key)),
+      tails.spliced(finished.start, finished.rows, before.versions_of(natural_key)),
       after.versions_of(natural_key),
     )
   } else {
@@ -280,7 +279,9 @@ proof fn drafts_are_started(
 }
 
 spec fn are_of(dimension: Dimension, drafts: Map<Text, Draft>) -> Bool {
-  every natural_key, finished in drafts { finished.is_of(dimension.versions_of(natural_key)) }
+  every natural_key, finished in drafts {
+    finished.reworks_tail_of(dimension.versions_of(natural_key))
+  }
 }
 
 proof fn drafts_are_of_their_members(
@@ -296,11 +297,11 @@ proof fn drafts_are_of_their_members(
 
   keys_are_owned(dimension)
   prove every natural_key, finished in drafts {
-    finished.is_of(dimension.versions_of(natural_key))
+    finished.reworks_tail_of(dimension.versions_of(natural_key))
   } by {
     versions = dimension.versions_of(natural_key)
-    prove lemmas.is_tail(finished.original, versions)
-    prove every i in 0..versions.size - finished.original.size {
+    prove tails.is_tail(finished.start, finished.original, versions)
+    prove every i in 0..finished.start {
       versions[i].key < dimension.next_key and not rules.has_key(finished.original, versions[i].key)
     }
   }
@@ -588,10 +589,12 @@ proof fn drafted_member_is_right(
   after: [Row],
   may_split: Bool,
 ) {
-  spec drafted = finished.applied_to(before)
+  spec drafted = tails.spliced(finished.start, finished.rows, before)
 
   require finished.is_finished()
-    and finished.is_of(before)
+    and finished.reworks_tail_of(before)
+    and (before.is_empty() or rules.is_unbroken(before))
+    and rules.has_distinct_keys(before)
     and lemmas.is_settled(before, drafted, after)
   require extract.are_merged(records, entries)
   require extract.has_records_of(natural_key, entries, finished.taken)
@@ -711,7 +714,7 @@ proof fn new_keys_are_in_a_row(
 
   keys_are_owned(before)
   prove every name, finished in drafts {
-    lemmas.is_tail(finished.original, before.versions_of(name))
+    tails.is_tail(finished.start, finished.original, before.versions_of(name))
   }
 
   prove every name, finished in drafts {
@@ -742,9 +745,10 @@ spec fn has_keys_from(finished: Draft, before: [Row], after: [Row]) -> Bool {
 }
 
 proof fn drafted_keys_are_kept(finished: Draft, before: [Row], after: [Row]) {
-  spec drafted = finished.applied_to(before)
+  spec drafted = tails.spliced(finished.start, finished.rows, before)
 
-  require lemmas.is_tail(finished.original, before) and lemmas.is_settled(before, drafted, after)
+  require tails.is_tail(finished.start, finished.original, before)
+    and lemmas.is_settled(before, drafted, after)
 
   claim has_keys_from(finished, before, after)
 

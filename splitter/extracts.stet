@@ -130,11 +130,13 @@ fn move_to_earliest(edit dates: Map<Text, Date>, entries: [Entry]) {
   }
 }
 
+// The draft begins with the version that covers `date`, or with the first if none does.
 fn Dimension.start_draft(self, natural_key: Str, date: Date) -> Draft {
   claim is_begun(result, @versions_of(natural_key), date)
 
-  history = @histories.get(natural_key) else return Draft.new([])
-  Draft.new(history.rows_from(date))
+  history = @histories.get(natural_key) else return Draft.new(start: 0, [])
+  start = if history.position_on(date) is some(position) { position } else { 0 }
+  Draft.new(start, history.tail(start))
 }
 
 fn Dimension.matches(self, record: Record) -> Bool {
@@ -192,7 +194,7 @@ fn Dimension.apply_drafts(
 
 fn Dimension.replace_versions(edit self, natural_key: Str, take finished: Draft) -> Outcome {
   spec earlier = (old self).versions_of(natural_key)
-  spec versions = (old finished).applied_to(earlier)
+  spec versions = tails.spliced((old finished).start, (old finished).rows, earlier)
 
   proved require @can_take(natural_key, finished)
   claim lemmas.is_settled(earlier, versions, @versions_of(natural_key))
@@ -200,8 +202,8 @@ fn Dimension.replace_versions(edit self, natural_key: Str, take finished: Draft)
   claim keeps_others(natural_key, old self, self) and @next_key == old @next_key
 
   outcome = if edit @histories.get(natural_key) is some(history) {
-    kept = history.size() - finished.original.size
-    history.replace_rows(kept, finished.into_rows())
+    start = finished.start
+    history.replace_rows(start, finished.into_rows())
   } else {
     @histories[natural_key] = History.of_unbroken(finished.rows)
     Outcome { new_rows: finished.into_rows() }
