@@ -14,7 +14,7 @@ test "replacing the rows lists each different version once, and moves each fact 
   rows = ann_rows()[..2] + [shortened] + new_rows
   start = each(0..=2)
   reassigned: List<Reassignment> = [moved(2, 3, 10), moved(1, 3, 11)]
-  expect history.replace_rows(start, rows[start..])
+  expect history.replace_tail(start, rows[start..])
     == Outcome { rewritten: [shortened], new_rows, reassigned }
   expect history.rows() == rows
   expect history.facts().map(sale => Int(sale.key)) == [11, 10, 3, 1]
@@ -23,6 +23,6 @@ test "replacing the rows lists each different version once, and moves each fact 
 test "a version whose attributes are just in another order is left as it was" {
   var history = History.of(ann_rows()), rows = ann_rows()
   rows[1].attributes = Map.of_pairs([("tier", "gold"), ("region", "East")])
-  expect history.replace_rows(start: 0, rows) == Outcome {}
+  expect history.replace_tail(start: 0, rows) == Outcome {}
   expect history.rows()[1].attributes.keys() == ["region", "tier"]
 }

@@ -7,7 +7,7 @@ part of history
 
 // Replaces the versions from `start` on with `rows`, which have their keys and first days among
 // them. It only looks at the facts of versions that are cut, and moves each at most once.
-pub fn History.replace_rows(edit self, start: Size, take rows: List<Row>) -> Outcome {
+pub fn History.replace_tail(edit self, start: Size, take rows: List<Row>) -> Outcome {
   proved require tails.can_splice(start, rows, @rows())
   spec before = (old self).rows()
 
@@ -16,21 +16,21 @@ pub fn History.replace_rows(edit self, start: Size, take rows: List<Row>) -> Out
   claim rules.reports_facts(result.reassigned, (old self).facts(), @facts())
   claim @fact_ids() == (old self).fact_ids()
 
-  var outcome = @compare_rows(start, edit rows)
-  outcome.reassigned = @put_rows(start, rows)
-  outcome
+  (outcome, to_store) = @compare_tail(start, rows)
+  Outcome { ..outcome, reassigned: @store_and_relink(start, to_store) }
 }
 
-// Returns the rows that are new or different. The others aren't written, so they're put back just
-// as the warehouse has them, down to the order of their attributes.
-fn History.compare_rows(self, start: Size, edit rows: List<Row>) -> Outcome {
+// Returns an outcome with the rows that are new or different, and then all the rows to store. A
+// loader won't write a row that's unchanged, so that's stored as the loader has it, down to the
+// order of its attributes.
+fn History.compare_tail(self, start: Size, take rows: List<Row>) -> (Outcome, List<Row>) {
   proved require tails.can_splice(start, rows, @rows())
   spec drafted = tails.spliced(start, old rows, @rows())
 
-  claim lemmas.is_settled(@rows(), drafted, tails.spliced(start, rows, @rows()))
-  claim tails.can_splice(start, rows, @rows())
-  claim rules.reports_rows(result, @rows(), tails.spliced(start, rows, @rows()))
-    and rules.lists_net_rows(result, @rows())
+  claim lemmas.is_settled(@rows(), drafted, tails.spliced(start, result.1, @rows()))
+  claim tails.can_splice(start, result.1, @rows())
+  claim rules.reports_rows(result.0, @rows(), tails.spliced(start, result.1, @rows()))
+  claim rules.lists_net_rows(result.0, @rows())
 
   var outcome = Outcome {}
   for at in 0..rows.size {
@@ -54,12 +54,11 @@ fn History.compare_rows(self, start: Size, edit rows: List<Row>) -> Outcome {
   }
 
   proof lemmas.compared_rows_are_reported(@rows(), start, old rows, rows, outcome)
-  outcome
+  (outcome, rows)
 }
 
-// Puts `rows` in place of the versions from `start` on, and returns the moves of facts, in date
-// order.
-fn History.put_rows(edit self, start: Size, take rows: List<Row>) -> List<Reassignment> {
+// Stores `rows` as the versions from `start` on, and returns the facts' moves in date order.
+fn History.store_and_relink(edit self, start: Size, take rows: List<Row>) -> List<Reassignment> {
   proved require tails.can_splice(start, rows, @rows())
   claim identical(@rows(), tails.spliced(start, old rows, (old self).rows()))
   claim rules.reports_facts(result, (old self).facts(), @facts())
@@ -70,7 +69,7 @@ fn History.put_rows(edit self, start: Size, take rows: List<Row>) -> List<Reassi
   loose = @facts_in(cut)
   before = @facts_for(loose)
   proof old_ids_can_be_reused(self, start, rows, ids)
-  write_rows(edit @versions, edit @order, start, rows, ids)
+  overwrite_versions(edit @versions, edit @order, start, rows, ids)
   proof written_rows_follow(old self, @versions, @order, start, old rows, ids, cut)
   @links.relink_by_date(cut, loose, @versions, @order, @events)
 
@@ -127,9 +126,9 @@ fn History.facts_in(self, versions: Set<Id<Row>>) -> List<Id<Event>> {
   numbered.map(pair => pair.1)
 }
 
-// Puts `rows` in place of the versions from `start` on. One that replaces a version takes over its
-// id.
-fn write_rows(
+// Overwrites the versions from `start` on, and moves no fact. A row that replaces a version takes
+// over its id, so that version's facts still point to it.
+fn overwrite_versions(
   edit versions: IdMap<Row>,
   edit order: List<Id<Row>>,
   start: Size,

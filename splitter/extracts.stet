@@ -203,7 +203,7 @@ fn Dimension.replace_versions(edit self, natural_key: Str, take finished: Draft)
 
   outcome = if edit @histories.get(natural_key) is some(history) {
     start = finished.start
-    history.replace_rows(start, finished.into_rows())
+    history.replace_tail(start, finished.into_rows())
   } else {
     @histories[natural_key] = History.of_unbroken(finished.rows)
     Outcome { new_rows: finished.into_rows() }
