@@ -28,7 +28,7 @@ pub type Draft {
 }
   claim is_laid_out(@original, @reached, @rows)
   claim is_one_member(@original, @rows)
-  claim has_taken(@taken, @rows)
+  claim are_all_true_in(@taken, @rows)
   claim is_carrying(@taken, @original, @reached, @rows, @carried)
   claim rules.alters_only(@taken, @original, @rows)
   claim rules.forgets_no_change(@original, @rows)
@@ -209,8 +209,9 @@ pub spec fn Draft.reworks_tail_of(self, versions: [Row]) -> Bool {
     and every i in 0..@start { not rules.has_key(@rows, versions[i].key) }
 }
 
-// What `finish` leaves: a whole history that has each record's values, and is otherwise as it was.
-pub proof fn is_right(draft: Draft, before: [Row]) {
+// Splicing a finished draft in gives a whole history that has each record's values, and is
+// otherwise as it was.
+pub proof fn splicing_keeps_history(draft: Draft, before: [Row]) {
   require draft.is_finished() and draft.reworks_tail_of(before)
   require (before.is_empty() or rules.is_unbroken(before)) and rules.has_distinct_keys(before)
 
@@ -225,7 +226,7 @@ pub proof fn is_right(draft: Draft, before: [Row]) {
     }
   }
 
-  tail_is_right(draft)
+  finishing_keeps_history(draft)
   if draft.start == 0 {
     prove identical(before, draft.original) and identical(after, draft.rows)
   } else {

@@ -68,7 +68,7 @@ pub fn fill_drafts(
   var next_key = first_key
   for at, entry in ordered {
     invariant share_keys(drafts, first_key, next_key)
-    invariant have_taken(ordered, at, old drafts, drafts)
+    invariant are_filled_until(ordered, at, old drafts, drafts)
 
     spec before = drafts
     spec key = next_key

@@ -129,7 +129,7 @@ pub spec fn adds_only(
     }
 }
 
-pub proof fn rewriting_is_right(
+pub proof fn rewriting_applies_the_change(
   change: Change,
   position: Int,
   before: [Row],
@@ -159,7 +159,7 @@ pub proof fn rewriting_is_right(
   unbroken_rows_never_overlap(before)
 }
 
-pub proof fn cutting_is_right(
+pub proof fn cutting_applies_the_change(
   change: Change,
   position: Int,
   before: [Row],
@@ -236,17 +236,19 @@ pub proof fn rows_are_listed_once(
   prove has_distinct_keys(outcome.rewritten)
 }
 
-// `after` equals `rows`, and a row that equals an old version is that very version.
-pub spec fn is_settled(before: [Row], rows: [Row], after: [Row]) -> Bool {
-  after.size == rows.size and every i in 0..rows.size { settles(before, rows[i], after[i]) }
+// `after` equals `rows`, and a row that equals an old version is that very version, down to the
+// order of its attributes.
+pub spec fn are_equal_reusing_old(before: [Row], rows: [Row], after: [Row]) -> Bool {
+  after.size == rows.size
+    and every i in 0..rows.size { is_equal_reusing_old(before, rows[i], after[i]) }
 }
 
-pub spec fn settles(before: [Row], row: Row, settled: Row) -> Bool {
+pub spec fn is_equal_reusing_old(before: [Row], row: Row, stored: Row) -> Bool {
   opaque
-  settled == row and every was in before { was != row or identical(settled, was) }
+  stored == row and every was in before { was != row or identical(stored, was) }
 }
 
-// The rows before `end` are settled, and those that are new or different are in the outcome.
+// The rows before `end` have been compared, and those that are new or different are in the outcome.
 pub spec fn is_compared_until(
   end: Int,
   before: [Row],
@@ -257,7 +259,7 @@ pub spec fn is_compared_until(
   after.size == rows.size
     and 0 <= end <= rows.size
     and (every i in end..rows.size { identical(after[i], rows[i]) })
-    and (every i in 0..end { settles(before, rows[i], after[i]) })
+    and (every i in 0..end { is_equal_reusing_old(before, rows[i], after[i]) })
     and (every i in 0..end { before.has(rows[i]) or identical(after[i], rows[i]) })
     and identical(
       outcome.rewritten,
@@ -280,7 +282,11 @@ pub proof fn only_the_covering_version_can_match(
   spec row = rows[at]
   spec was = before[position]
   claim has_key(before, row.key) == (was.key == row.key) and before.has(row) == (was == row)
-  claim if was == row { settles(before, row, was) } else { settles(before, row, row) }
+  claim if was == row {
+    is_equal_reusing_old(before, row, was)
+  } else {
+    is_equal_reusing_old(before, row, row)
+  }
 
   unbroken_rows_never_overlap(before)
   prove every i, other in before { other.key != row.key or i == position }
@@ -299,14 +305,14 @@ pub proof fn compared_rows_are_reported(
   spec drafted = tails.spliced(start, rows, before)
   spec stored = tails.spliced(start, after, before)
 
-  claim is_settled(before, drafted, stored)
+  claim are_equal_reusing_old(before, drafted, stored)
   claim tails.can_splice(start, after, before)
   claim reports_rows(outcome, before, stored)
   claim lists_net_rows(outcome, before)
 
   unbroken_rows_never_overlap(before)
   unbroken_rows_never_overlap(drafted)
-  prove every row in before[..start] { settles(before, row, row) }
+  prove every row in before[..start] { is_equal_reusing_old(before, row, row) }
   prove every i in 0..rows.size { after[i].has_place_of(rows[i]) }
   prove every i in 0..start + rows.size { stored[i].has_place_of(drafted[i]) }
   prove every i, row in rows {

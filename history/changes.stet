@@ -41,7 +41,15 @@ pub fn History.apply(edit self, position: Size, change: Change, new_key: Surroga
     revised = row.with_values(change.values)
     @revise(position, revised)
     outcome = Outcome { rewritten: [revised] + carried }
-    proof lemmas.rewriting_is_right(change, position, before, middle, @rows(), altered, outcome)
+    proof lemmas.rewriting_applies_the_change(
+      change,
+      position,
+      before,
+      middle,
+      @rows(),
+      altered,
+      outcome,
+    )
     proof lemmas.rows_are_listed_once(change, position, before, middle, altered, outcome)
     return outcome
   }
@@ -49,7 +57,15 @@ pub fn History.apply(edit self, position: Size, change: Change, new_key: Surroga
   later_part = row.later_part(new_key, change.date, change.values)
   reassigned = @cut(position, later_part)
   outcome = Outcome { rewritten: [@row_at(position)] + carried, new_rows: [later_part], reassigned }
-  proof lemmas.cutting_is_right(change, position, before, middle, @rows(), altered, outcome)
+  proof lemmas.cutting_applies_the_change(
+    change,
+    position,
+    before,
+    middle,
+    @rows(),
+    altered,
+    outcome,
+  )
   proof lemmas.rows_are_listed_once(change, position, before, middle, altered, outcome)
   outcome
 }

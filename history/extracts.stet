@@ -11,7 +11,7 @@ pub fn History.replace_tail(edit self, start: Size, take rows: List<Row>) -> Out
   proved require tails.can_splice(start, rows, @rows())
   spec before = (old self).rows()
 
-  claim lemmas.is_settled(before, tails.spliced(start, old rows, before), @rows())
+  claim lemmas.are_equal_reusing_old(before, tails.spliced(start, old rows, before), @rows())
   claim rules.reports_rows(result, before, @rows()) and rules.lists_net_rows(result, before)
   claim rules.reports_facts(result.reassigned, (old self).facts(), @facts())
   claim @fact_ids() == (old self).fact_ids()
@@ -27,7 +27,7 @@ fn History.compare_tail(self, start: Size, take rows: List<Row>) -> (Outcome, Li
   proved require tails.can_splice(start, rows, @rows())
   spec drafted = tails.spliced(start, old rows, @rows())
 
-  claim lemmas.is_settled(@rows(), drafted, tails.spliced(start, result.1, @rows()))
+  claim lemmas.are_equal_reusing_old(@rows(), drafted, tails.spliced(start, result.1, @rows()))
   claim tails.can_splice(start, result.1, @rows())
   claim rules.reports_rows(result.0, @rows(), tails.spliced(start, result.1, @rows()))
   claim rules.lists_net_rows(result.0, @rows())
@@ -50,7 +50,7 @@ fn History.compare_tail(self, start: Size, take rows: List<Row>) -> (Outcome, Li
       rows[at] = was
     }
 
-    prove lemmas.settles(@rows(), (old rows)[at], rows[at])
+    prove lemmas.is_equal_reusing_old(@rows(), (old rows)[at], rows[at])
   }
 
   proof lemmas.compared_rows_are_reported(@rows(), start, old rows, rows, outcome)

@@ -32,7 +32,7 @@ spec fn is_one_member(original: [Row], rows: [Row]) -> Bool {
       and rules.all_belong_to(original[0].natural_key, rows))
 }
 
-spec fn has_taken(taken: [Record], rows: [Row]) -> Bool {
+spec fn are_all_true_in(taken: [Record], rows: [Row]) -> Bool {
   opaque
   every record in taken { rules.is_true_in(record, rows) }
 }
@@ -295,7 +295,8 @@ proof fn carrying_spares_the_past(
   carried: Map<Text, List<Text?>>,
   now_carried: Map<Text, List<Text?>>,
 ) {
-  require spares_the_past(taken, original, reached, before, carried) and has_taken(taken, before)
+  require spares_the_past(taken, original, reached, before, carried)
+    and are_all_true_in(taken, before)
   require is_laid_out(original, reached, before) and 0 < reached < original.size
   require after.size == before.size + 1 and identical(after[..before.size], before)
   require if carried.is_empty() {
@@ -338,7 +339,7 @@ spec fn keeps_ended(taken: [Record], before: [Row], after: [Row]) -> Bool {
   }
 }
 
-proof fn tail_is_right(draft: Draft) {
+proof fn finishing_keeps_history(draft: Draft) {
   require draft.is_finished()
   claim rules.is_unbroken(draft.rows) and rules.has_distinct_keys(draft.rows)
   claim rules.keeps_history(draft.taken, draft.original, draft.rows)

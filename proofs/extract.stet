@@ -24,7 +24,7 @@ spec fn dates_rise(entries: [Entry]) -> Bool {
 }
 
 // Each draft has taken its member's entries before `end`, and is ready for the rest.
-spec fn have_taken(
+spec fn are_filled_until(
   entries: [Entry],
   end: Int,
   started: Map<Text, Draft>,
@@ -33,11 +33,12 @@ spec fn have_taken(
   0 <= end <= entries.size
     and (every natural_key: Text { drafts.has(natural_key) == started.has(natural_key) })
     and every natural_key, one in drafts {
-      one.has_origin_of(started[natural_key]) and has_taken(natural_key, entries, end, one)
+      one.has_origin_of(started[natural_key]) and is_filled_until(natural_key, entries, end, one)
     }
 }
 
-spec fn has_taken(natural_key: Text, entries: [Entry], end: Int, one: Draft) -> Bool {
+// The same for one draft.
+spec fn is_filled_until(natural_key: Text, entries: [Entry], end: Int, one: Draft) -> Bool {
   0 <= end <= entries.size
     and one.belongs_to(natural_key)
     and (one.taken.is_empty() or one.rows.size > 0)
@@ -84,28 +85,32 @@ proof fn entry_is_taken(
   before: Map<Text, Draft>,
   after: Map<Text, Draft>,
 ) {
-  require have_taken(entries, at, started, before) and dates_rise(entries) and at < entries.size
+  require are_filled_until(entries, at, started, before)
+    and dates_rise(entries)
+    and at < entries.size
 
   spec own = entries[at].record.natural_key
 
   require alters_one(own, before, after) and after[own].adds(entries[at].record, before[own])
 
-  claim have_taken(entries, at + 1, started, after)
+  claim are_filled_until(entries, at + 1, started, after)
 
-  prove every natural_key, one in after { has_taken(natural_key, entries, at + 1, one) } by {
+  prove every natural_key, one in after { is_filled_until(natural_key, entries, at + 1, one) } by {
     draft_moves_on(natural_key, entries, at, before[natural_key], one)
   }
 }
 
 proof fn draft_moves_on(natural_key: Text, entries: [Entry], at: Int, was: Draft, one: Draft) {
-  require has_taken(natural_key, entries, at, was) and dates_rise(entries) and at < entries.size
+  require is_filled_until(natural_key, entries, at, was)
+    and dates_rise(entries)
+    and at < entries.size
   require if entries[at].record.natural_key == natural_key {
     one.adds(entries[at].record, was)
   } else {
     identical(one, was)
   }
 
-  claim has_taken(natural_key, entries, at + 1, one)
+  claim is_filled_until(natural_key, entries, at + 1, one)
 }
 
 proof fn finishing_fills(
@@ -118,7 +123,7 @@ proof fn finishing_fills(
   next_key: SurrogateKey,
 ) {
   require are_started(started, entries, first_key) and is_in_order(entries, started, ordered)
-  require have_taken(ordered, ordered.size, started, unfinished)
+  require are_filled_until(ordered, ordered.size, started, unfinished)
   require share_keys(unfinished, first_key, next_key) and are_finished(unfinished, drafts)
   claim are_filled(entries, started, drafts)
   claim share_keys(drafts, first_key, next_key)

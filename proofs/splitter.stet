@@ -110,8 +110,12 @@ spec fn Dimension.can_take(self, natural_key: Text, finished: Draft) -> Bool {
     }
 }
 
-// Each draft can take the place of its member's versions.
-spec fn fit(drafts: Map<Text, Draft>, dimension: Dimension, next_key: SurrogateKey) -> Bool {
+// Each draft can be spliced into its member's versions, and has no key that's another member's.
+spec fn can_all_be_spliced(
+  drafts: Map<Text, Draft>,
+  dimension: Dimension,
+  next_key: SurrogateKey,
+) -> Bool {
   opaque
   every natural_key, finished in drafts {
     dimension.is_completed_by(natural_key, finished) and every row in finished.rows {
@@ -138,7 +142,7 @@ spec fn is_drafted(
   after: Dimension,
 ) -> Bool {
   if applied is some(finished) {
-    lemmas.is_settled(
+    lemmas.are_equal_reusing_old(
       before.versions_of(natural_key),
       tails.spliced(finished.start, finished.rows, before.versions_of(natural_key)),
       after.versions_of(natural_key),
@@ -278,13 +282,13 @@ proof fn drafts_are_started(
   }
 }
 
-spec fn are_of(dimension: Dimension, drafts: Map<Text, Draft>) -> Bool {
+spec fn rework_their_members_tails(dimension: Dimension, drafts: Map<Text, Draft>) -> Bool {
   every natural_key, finished in drafts {
     finished.reworks_tail_of(dimension.versions_of(natural_key))
   }
 }
 
-proof fn drafts_are_of_their_members(
+proof fn filled_drafts_rework_tails(
   dimension: Dimension,
   entries: [Entry],
   started: Map<Text, Draft>,
@@ -293,7 +297,7 @@ proof fn drafts_are_of_their_members(
 ) {
   require are_needed(dimension, entries, started) and extract.are_filled(entries, started, drafts)
   require extract.share_keys(drafts, dimension.next_key, next_key)
-  claim are_of(dimension, drafts)
+  claim rework_their_members_tails(dimension, drafts)
 
   keys_are_owned(dimension)
   prove every natural_key, finished in drafts {
@@ -307,7 +311,7 @@ proof fn drafts_are_of_their_members(
   }
 }
 
-proof fn filled_drafts_fit(
+proof fn filled_drafts_can_be_spliced(
   dimension: Dimension,
   entries: [Entry],
   started: Map<Text, Draft>,
@@ -316,14 +320,14 @@ proof fn filled_drafts_fit(
 ) {
   require are_needed(dimension, entries, started) and extract.are_filled(entries, started, drafts)
   require extract.share_keys(drafts, dimension.next_key, next_key)
-  claim next_key >= dimension.next_key and fit(drafts, dimension, next_key)
-  claim started.is_empty() == drafts.is_empty() and are_of(dimension, drafts)
+  claim next_key >= dimension.next_key and can_all_be_spliced(drafts, dimension, next_key)
+  claim started.is_empty() == drafts.is_empty() and rework_their_members_tails(dimension, drafts)
 
-  drafts_are_of_their_members(dimension, entries, started, drafts, next_key)
+  filled_drafts_rework_tails(dimension, entries, started, drafts, next_key)
   prove every natural_key, finished in drafts {
     dimension.is_completed_by(natural_key, finished)
   } by {
-    draft.is_right(finished, dimension.versions_of(natural_key))
+    draft.splicing_keeps_history(finished, dimension.versions_of(natural_key))
   }
 
   keys_are_owned(dimension)
@@ -342,7 +346,7 @@ proof fn draft_can_replace(
   before: Dimension,
   now: Dimension,
 ) {
-  require drafts.has(natural_key) and fit(drafts, before, now.next_key)
+  require drafts.has(natural_key) and can_all_be_spliced(drafts, before, now.next_key)
   require is_untouched(natural_key, before, now)
   require every name: Text {
     is_untouched(name, before, now) or is_drafted(name, drafts.get(name), before, now)
@@ -371,7 +375,8 @@ proof fn only_new_rows_need_owners(
 ) {
   spec earlier = before.versions_of(natural_key)
 
-  require lemmas.is_settled(earlier, versions, now) and rules.all_belong_to(natural_key, versions)
+  require lemmas.are_equal_reusing_old(earlier, versions, now)
+    and rules.all_belong_to(natural_key, versions)
   require every row in versions { before.is_free_for(natural_key, row.key) }
   require rules.reports_rows(outcome, earlier, now)
 
@@ -510,14 +515,14 @@ proof fn drafts_apply_the_records(
 ) {
   require extract.are_merged(records, entries) and are_faultless(before, entries, may_split)
   require are_needed(before, entries, started) and extract.are_filled(entries, started, drafts)
-  require are_of(before, drafts)
+  require rework_their_members_tails(before, drafts)
   require every name: Text { is_drafted(name, drafts.get(name), before, after) }
   claim after.has_taken(records)
   claim keeps_histories(records, before, after)
   claim may_split or keeps_all_closed(before, after)
 
   prove every name: Text {
-    is_member_right(
+    has_entries_and_keeps_history(
       name,
       records,
       entries,
@@ -527,7 +532,7 @@ proof fn drafts_apply_the_records(
     )
   } by {
     if drafts.get(name) is some(finished) {
-      drafted_member_is_right(
+      drafted_member_keeps_history(
         name,
         records,
         entries,
@@ -537,7 +542,7 @@ proof fn drafts_apply_the_records(
         may_split,
       )
     } else {
-      other_member_is_right(name, records, entries, before.versions_of(name), may_split)
+      undrafted_member_keeps_history(name, records, entries, before.versions_of(name), may_split)
     }
   }
 
@@ -548,7 +553,7 @@ proof fn drafts_apply_the_records(
   taken_entries_match(after, records, entries, may_split)
 }
 
-spec fn is_member_right(
+spec fn has_entries_and_keeps_history(
   natural_key: Text,
   records: [Record],
   entries: [Entry],
@@ -563,7 +568,7 @@ spec fn is_member_right(
     }
 }
 
-proof fn other_member_is_right(
+proof fn undrafted_member_keeps_history(
   natural_key: Text,
   records: [Record],
   entries: [Entry],
@@ -575,12 +580,12 @@ proof fn other_member_is_right(
     entry.record.natural_key != natural_key or rules.is_true_in(entry.record, versions)
   }
 
-  claim is_member_right(natural_key, records, entries, versions, versions, may_split)
+  claim has_entries_and_keeps_history(natural_key, records, entries, versions, versions, may_split)
 
   if versions.size > 0 { lemmas.unbroken_rows_never_overlap(versions) }
 }
 
-proof fn drafted_member_is_right(
+proof fn drafted_member_keeps_history(
   natural_key: Text,
   records: [Record],
   entries: [Entry],
@@ -595,7 +600,7 @@ proof fn drafted_member_is_right(
     and finished.reworks_tail_of(before)
     and (before.is_empty() or rules.is_unbroken(before))
     and rules.has_distinct_keys(before)
-    and lemmas.is_settled(before, drafted, after)
+    and lemmas.are_equal_reusing_old(before, drafted, after)
   require extract.are_merged(records, entries)
   require extract.has_records_of(natural_key, entries, finished.taken)
   require every entry in entries {
@@ -605,11 +610,11 @@ proof fn drafted_member_is_right(
     }
   }
 
-  claim is_member_right(natural_key, records, entries, before, after, may_split)
+  claim has_entries_and_keeps_history(natural_key, records, entries, before, after, may_split)
 
-  draft.is_right(finished, before)
+  draft.splicing_keeps_history(finished, before)
   prove every record in finished.taken { has_values_from(records, record) }
-  settling_keeps_history(finished.taken, records, before, drafted, after)
+  equal_rows_keep_history(finished.taken, records, before, drafted, after)
   if not may_split and before.size > 0 {
     prove every was in before {
       if was.valid_to is some(end) { not draft.differs_before(end, finished.taken, before) }
@@ -630,14 +635,15 @@ spec fn has_values_from(records: [Record], merged: Record) -> Bool {
   }
 }
 
-proof fn settling_keeps_history(
+proof fn equal_rows_keep_history(
   taken: [Record],
   records: [Record],
   before: [Row],
   drafted: [Row],
   after: [Row],
 ) {
-  require rules.keeps_history(taken, before, drafted) and lemmas.is_settled(before, drafted, after)
+  require rules.keeps_history(taken, before, drafted)
+    and lemmas.are_equal_reusing_old(before, drafted, after)
   require every record in taken { has_values_from(records, record) }
   claim rules.keeps_history(records, before, after)
   claim every record in taken {
@@ -748,7 +754,7 @@ proof fn drafted_keys_are_kept(finished: Draft, before: [Row], after: [Row]) {
   spec drafted = tails.spliced(finished.start, finished.rows, before)
 
   require tails.is_tail(finished.start, finished.original, before)
-    and lemmas.is_settled(before, drafted, after)
+    and lemmas.are_equal_reusing_old(before, drafted, after)
 
   claim has_keys_from(finished, before, after)
 

@@ -32,7 +32,7 @@ fn Dimension.apply_records(edit self, records: [Record], may_split: Bool) -> Out
   spec merged = entries
   proof drafts_are_started(self, entries, drafts, may_split)
   next_key = extract.fill_drafts(edit drafts, entries, @next_key) else fail :out_of_keys
-  proof filled_drafts_fit(self, merged, started, drafts, next_key)
+  proof filled_drafts_can_be_spliced(self, merged, started, drafts, next_key)
   spec filled = drafts
   outcome = @apply_drafts(drafts, next_key)
   proof drafts_apply_the_records(records, merged, started, filled, old self, self, may_split)
@@ -153,7 +153,7 @@ fn Dimension.apply_drafts(
   take drafts: Map<Text, Draft>,
   next_key: SurrogateKey,
 ) -> Outcome {
-  proved require next_key >= @next_key and fit(drafts, self, next_key)
+  proved require next_key >= @next_key and can_all_be_spliced(drafts, self, next_key)
   claim @next_key == next_key and is_net(result, old self, self)
   claim every natural_key: Text {
     is_drafted(natural_key, (old drafts).get(natural_key), old self, self)
@@ -197,7 +197,7 @@ fn Dimension.replace_versions(edit self, natural_key: Str, take finished: Draft)
   spec versions = tails.spliced((old finished).start, (old finished).rows, earlier)
 
   proved require @can_take(natural_key, finished)
-  claim lemmas.is_settled(earlier, versions, @versions_of(natural_key))
+  claim lemmas.are_equal_reusing_old(earlier, versions, @versions_of(natural_key))
   claim is_reported(natural_key, result, old self, self)
   claim keeps_others(natural_key, old self, self) and @next_key == old @next_key
 
