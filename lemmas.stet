@@ -2,13 +2,12 @@
 // to the rules. None of this is compiled.
 
 import time { Date }
-import ./rows { Change, Fact, Outcome, Row, SurrogateKey }
-import ./tails
+import ./rows { Change, Outcome, Row, SurrogateKey }
 import ./rules {
-  all_belong_to, all_fit, covers, fills_in_changed, fits_among, has_distinct_keys, has_key,
+  all_belong_to, all_fit, covers, fills_in_changed, fits_among, has_distinct_keys,
   has_two_versions_on, is_carried, is_in_date_order, is_marked, is_named, is_true_on, is_unbroken,
-  keeps_closed_versions, keeps_days_before, keeps_versions, lists, lists_net_rows, lists_rows_once,
-  reports_rows, rows_of, takes_effect,
+  keeps_closed_versions, keeps_days_before, keeps_versions, lists, lists_rows_once, reports_rows,
+  rows_of, takes_effect,
 }
 
 pub proof fn unbroken_rows_never_overlap(rows: [Row]) {
@@ -234,102 +233,4 @@ pub proof fn rows_are_listed_once(
 
   prove is_in_date_order(outcome.rewritten)
   prove has_distinct_keys(outcome.rewritten)
-}
-
-// `after` equals `rows`, and a row that equals an old version is that very version, down to the
-// order of its attributes.
-pub spec fn are_equal_reusing_old(before: [Row], rows: [Row], after: [Row]) -> Bool {
-  after.size == rows.size
-    and every i in 0..rows.size { is_equal_reusing_old(before, rows[i], after[i]) }
-}
-
-pub spec fn is_equal_reusing_old(before: [Row], row: Row, stored: Row) -> Bool {
-  opaque
-  stored == row and every was in before { was != row or identical(stored, was) }
-}
-
-// The rows before `end` have been compared, and those that are new or different are in the outcome.
-pub spec fn is_compared_until(
-  end: Int,
-  before: [Row],
-  rows: [Row],
-  after: [Row],
-  outcome: Outcome,
-) -> Bool {
-  after.size == rows.size
-    and 0 <= end <= rows.size
-    and (every i in end..rows.size { identical(after[i], rows[i]) })
-    and (every i in 0..end { is_equal_reusing_old(before, rows[i], after[i]) })
-    and (every i in 0..end { before.has(rows[i]) or identical(after[i], rows[i]) })
-    and identical(
-      outcome.rewritten,
-      rows[..end].filter(row => has_key(before, row.key) and not before.has(row)),
-    )
-    and identical(outcome.new_rows, rows[..end].filter(row => not has_key(before, row.key)))
-}
-
-pub proof fn only_the_covering_version_can_match(
-  before: [Row],
-  rows: [Row],
-  position: Int,
-  at: Int,
-) {
-  require is_unbroken(before) and is_unbroken(rows) and has_distinct_keys(rows)
-  require keeps_versions(before, rows)
-  require 0 <= position < before.size and 0 <= at < rows.size
-  require is_true_on(before[position], rows[at].valid_from)
-
-  spec row = rows[at]
-  spec was = before[position]
-  claim has_key(before, row.key) == (was.key == row.key) and before.has(row) == (was == row)
-  claim if was == row {
-    is_equal_reusing_old(before, row, was)
-  } else {
-    is_equal_reusing_old(before, row, row)
-  }
-
-  unbroken_rows_never_overlap(before)
-  prove every i, other in before { other.key != row.key or i == position }
-}
-
-pub proof fn compared_rows_are_reported(
-  before: [Row],
-  start: Int,
-  rows: [Row],
-  after: [Row],
-  outcome: Outcome,
-) {
-  require is_unbroken(before) and tails.can_splice(start, rows, before)
-  require is_compared_until(rows.size, before, rows, after, outcome)
-
-  spec drafted = tails.spliced(start, rows, before)
-  spec stored = tails.spliced(start, after, before)
-
-  claim are_equal_reusing_old(before, drafted, stored)
-  claim tails.can_splice(start, after, before)
-  claim reports_rows(outcome, before, stored)
-  claim lists_net_rows(outcome, before)
-
-  unbroken_rows_never_overlap(before)
-  unbroken_rows_never_overlap(drafted)
-  prove every row in before[..start] { is_equal_reusing_old(before, row, row) }
-  prove every i in 0..rows.size { after[i].has_place_of(rows[i]) }
-  prove every i in 0..start + rows.size { stored[i].has_place_of(drafted[i]) }
-  prove every i, row in rows {
-    identical(drafted[start + i], row) and identical(stored[start + i], after[i])
-  }
-
-  filter_keeps_order(rows, row => has_key(before, row.key) and not before.has(row))
-  filter_keeps_order(rows, row => not has_key(before, row.key))
-}
-
-proof fn filter_keeps_order(rows: [Row], keep: fn(Row) -> Bool) {
-  require is_in_date_order(rows) and has_distinct_keys(rows)
-  claim is_in_date_order(rows.filter(keep)) and has_distinct_keys(rows.filter(keep))
-}
-
-// The facts are the same but for their keys.
-pub spec fn are_same_facts(before: [Fact], after: [Fact]) -> Bool {
-  after.size == before.size
-    and every i, was in before { after[i] == Fact { ..was, key: after[i].key } }
 }

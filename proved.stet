@@ -3,7 +3,8 @@
 // This is here and not in splitter.stet, so that a user's build doesn't have to repeat the proofs.
 must not panic
 
-part proofs/changes
+part proofs/proved/changes, proofs/proved/earlier_starts, proofs/proved/extracts
+part proofs/proved/kept_values
 
 import time { Date }
 import ./lemmas

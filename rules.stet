@@ -283,6 +283,18 @@ pub spec fn lists_net_rows(outcome: Outcome, before: [Row]) -> Bool {
     and has_distinct_keys(outcome.new_rows)
 }
 
+// `after` equals `rows`, and a row that equals an old version is that very version, down to the
+// order of its attributes.
+pub spec fn are_equal_reusing_old(before: [Row], rows: [Row], after: [Row]) -> Bool {
+  after.size == rows.size
+    and every i in 0..rows.size { is_equal_reusing_old(before, rows[i], after[i]) }
+}
+
+pub spec fn is_equal_reusing_old(before: [Row], row: Row, stored: Row) -> Bool {
+  opaque
+  stored == row and every was in before { was != row or identical(stored, was) }
+}
+
 pub spec fn is_in_date_order(rows: [Row]) -> Bool {
   every j in 0..rows.size {
     every i in 0..j { rows[i].valid_from < rows[j].valid_from }

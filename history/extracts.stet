@@ -11,7 +11,7 @@ pub fn History.replace_tail(edit self, start: Size, take rows: List<Row>) -> Out
   proved require tails.can_splice(start, rows, @rows())
   spec before = (old self).rows()
 
-  claim lemmas.are_equal_reusing_old(before, tails.spliced(start, old rows, before), @rows())
+  claim rules.are_equal_reusing_old(before, tails.spliced(start, old rows, before), @rows())
   claim rules.reports_rows(result, before, @rows()) and rules.lists_net_rows(result, before)
   claim rules.reports_facts(result.reassigned, (old self).facts(), @facts())
   claim @fact_ids() == (old self).fact_ids()
@@ -27,21 +27,21 @@ fn History.compare_tail(self, start: Size, take rows: List<Row>) -> (Outcome, Li
   proved require tails.can_splice(start, rows, @rows())
   spec drafted = tails.spliced(start, old rows, @rows())
 
-  claim lemmas.are_equal_reusing_old(@rows(), drafted, tails.spliced(start, result.1, @rows()))
+  claim rules.are_equal_reusing_old(@rows(), drafted, tails.spliced(start, result.1, @rows()))
   claim tails.can_splice(start, result.1, @rows())
   claim rules.reports_rows(result.0, @rows(), tails.spliced(start, result.1, @rows()))
   claim rules.lists_net_rows(result.0, @rows())
 
   var outcome = Outcome {}
   for at in 0..rows.size {
-    invariant lemmas.is_compared_until(at, @rows(), old rows, rows, outcome)
+    invariant is_compared_until(at, @rows(), old rows, rows, outcome)
 
     proof lemmas.unbroken_rows_never_overlap(drafted)
     prove identical(drafted[start + at], rows[at])
     position = @position_on(rows[at].valid_from) else panic("the first day stays the same")
     was = @row_at(position)
     prove identical(was, @rows()[position])
-    proof lemmas.only_the_covering_version_can_match(@rows(), drafted, position, start + at)
+    proof only_the_covering_version_can_match(@rows(), drafted, position, start + at)
     if was.key != rows[at].key {
       outcome.new_rows.push(rows[at])
     } else if was != rows[at] {
@@ -50,10 +50,10 @@ fn History.compare_tail(self, start: Size, take rows: List<Row>) -> (Outcome, Li
       rows[at] = was
     }
 
-    prove lemmas.is_equal_reusing_old(@rows(), (old rows)[at], rows[at])
+    prove rules.is_equal_reusing_old(@rows(), (old rows)[at], rows[at])
   }
 
-  proof lemmas.compared_rows_are_reported(@rows(), start, old rows, rows, outcome)
+  proof compared_rows_are_reported(@rows(), start, old rows, rows, outcome)
   (outcome, rows)
 }
 
@@ -154,7 +154,7 @@ fn overwrite_versions(
 // Returns a move for each fact whose key is different, in date order.
 fn moves_between(before: [Fact], after: [Fact]) -> List<Reassignment> {
   require before.size == after.size
-  proved require lemmas.are_same_facts(before, after) and rules.has_distinct_ids(before)
+  proved require are_same_facts(before, after) and rules.has_distinct_ids(before)
   claim rules.reports_facts(result, before, after)
 
   var moved = List<(Date, Size)>()

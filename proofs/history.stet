@@ -34,6 +34,81 @@ proof fn moves_are_reported(
   prove every id in moving { before.events.ids().has(id) }
 }
 
+// The rows before `end` have been compared, and those that are new or different are in the outcome.
+spec fn is_compared_until(
+  end: Int,
+  before: [Row],
+  rows: [Row],
+  after: [Row],
+  outcome: Outcome,
+) -> Bool {
+  after.size == rows.size
+    and 0 <= end <= rows.size
+    and (every i in end..rows.size { identical(after[i], rows[i]) })
+    and (every i in 0..end { rules.is_equal_reusing_old(before, rows[i], after[i]) })
+    and (every i in 0..end { before.has(rows[i]) or identical(after[i], rows[i]) })
+    and identical(
+      outcome.rewritten,
+      rows[..end].filter(row => rules.has_key(before, row.key) and not before.has(row)),
+    )
+    and identical(outcome.new_rows, rows[..end].filter(row => not rules.has_key(before, row.key)))
+}
+
+proof fn only_the_covering_version_can_match(before: [Row], rows: [Row], position: Int, at: Int) {
+  require rules.is_unbroken(before) and rules.is_unbroken(rows) and rules.has_distinct_keys(rows)
+  require rules.keeps_versions(before, rows)
+  require 0 <= position < before.size and 0 <= at < rows.size
+  require rules.is_true_on(before[position], rows[at].valid_from)
+
+  spec row = rows[at]
+  spec was = before[position]
+  claim rules.has_key(before, row.key) == (was.key == row.key) and before.has(row) == (was == row)
+  claim if was == row {
+    rules.is_equal_reusing_old(before, row, was)
+  } else {
+    rules.is_equal_reusing_old(before, row, row)
+  }
+
+  lemmas.unbroken_rows_never_overlap(before)
+  prove every i, other in before { other.key != row.key or i == position }
+}
+
+proof fn compared_rows_are_reported(
+  before: [Row],
+  start: Int,
+  rows: [Row],
+  after: [Row],
+  outcome: Outcome,
+) {
+  require rules.is_unbroken(before) and tails.can_splice(start, rows, before)
+  require is_compared_until(rows.size, before, rows, after, outcome)
+
+  spec drafted = tails.spliced(start, rows, before)
+  spec stored = tails.spliced(start, after, before)
+
+  claim rules.are_equal_reusing_old(before, drafted, stored)
+  claim tails.can_splice(start, after, before)
+  claim rules.reports_rows(outcome, before, stored)
+  claim rules.lists_net_rows(outcome, before)
+
+  lemmas.unbroken_rows_never_overlap(before)
+  lemmas.unbroken_rows_never_overlap(drafted)
+  prove every row in before[..start] { rules.is_equal_reusing_old(before, row, row) }
+  prove every i in 0..rows.size { after[i].has_place_of(rows[i]) }
+  prove every i in 0..start + rows.size { stored[i].has_place_of(drafted[i]) }
+  prove every i, row in rows {
+    identical(drafted[start + i], row) and identical(stored[start + i], after[i])
+  }
+
+  filter_keeps_order(rows, row => rules.has_key(before, row.key) and not before.has(row))
+  filter_keeps_order(rows, row => not rules.has_key(before, row.key))
+}
+
+proof fn filter_keeps_order(rows: [Row], keep: fn(Row) -> Bool) {
+  require rules.is_in_date_order(rows) and rules.has_distinct_keys(rows)
+  claim rules.is_in_date_order(rows.filter(keep)) and rules.has_distinct_keys(rows.filter(keep))
+}
+
 spec fn is_version_from(history: History, date: Date, found: Id<Row>?) -> Bool {
   (if found is some(id) {
     history.order.has(id) and history.versions.at(id).valid_from == date
@@ -182,4 +257,10 @@ proof fn loose_moves_are_all(
   claim rules.reports_facts(moves, before.facts(), after.facts())
 
   prove every id in loose { before.events.ids().has(id) }
+}
+
+// The facts are the same but for their keys.
+spec fn are_same_facts(before: [Fact], after: [Fact]) -> Bool {
+  after.size == before.size
+    and every i, was in before { after[i] == Fact { ..was, key: after[i].key } }
 }

@@ -142,7 +142,7 @@ spec fn is_drafted(
   after: Dimension,
 ) -> Bool {
   if applied is some(finished) {
-    lemmas.are_equal_reusing_old(
+    rules.are_equal_reusing_old(
       before.versions_of(natural_key),
       tails.spliced(finished.start, finished.rows, before.versions_of(natural_key)),
       after.versions_of(natural_key),
@@ -375,7 +375,7 @@ proof fn only_new_rows_need_owners(
 ) {
   spec earlier = before.versions_of(natural_key)
 
-  require lemmas.are_equal_reusing_old(earlier, versions, now)
+  require rules.are_equal_reusing_old(earlier, versions, now)
     and rules.all_belong_to(natural_key, versions)
   require every row in versions { before.is_free_for(natural_key, row.key) }
   require rules.reports_rows(outcome, earlier, now)
@@ -600,7 +600,7 @@ proof fn drafted_member_keeps_history(
     and finished.reworks_tail_of(before)
     and (before.is_empty() or rules.is_unbroken(before))
     and rules.has_distinct_keys(before)
-    and lemmas.are_equal_reusing_old(before, drafted, after)
+    and rules.are_equal_reusing_old(before, drafted, after)
   require extract.are_merged(records, entries)
   require extract.has_records_of(natural_key, entries, finished.taken)
   require every entry in entries {
@@ -643,7 +643,7 @@ proof fn equal_rows_keep_history(
   after: [Row],
 ) {
   require rules.keeps_history(taken, before, drafted)
-    and lemmas.are_equal_reusing_old(before, drafted, after)
+    and rules.are_equal_reusing_old(before, drafted, after)
   require every record in taken { has_values_from(records, record) }
   claim rules.keeps_history(records, before, after)
   claim every record in taken {
@@ -754,7 +754,7 @@ proof fn drafted_keys_are_kept(finished: Draft, before: [Row], after: [Row]) {
   spec drafted = tails.spliced(finished.start, finished.rows, before)
 
   require tails.is_tail(finished.start, finished.original, before)
-    and lemmas.are_equal_reusing_old(before, drafted, after)
+    and rules.are_equal_reusing_old(before, drafted, after)
 
   claim has_keys_from(finished, before, after)
 

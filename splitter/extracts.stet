@@ -197,7 +197,7 @@ fn Dimension.replace_versions(edit self, natural_key: Str, take finished: Draft)
   spec versions = tails.spliced((old finished).start, (old finished).rows, earlier)
 
   proved require @can_take(natural_key, finished)
-  claim lemmas.are_equal_reusing_old(earlier, versions, @versions_of(natural_key))
+  claim rules.are_equal_reusing_old(earlier, versions, @versions_of(natural_key))
   claim is_reported(natural_key, result, old self, self)
   claim keeps_others(natural_key, old self, self) and @next_key == old @next_key
 

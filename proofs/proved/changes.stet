@@ -1,4 +1,4 @@
-// The lemmas behind proved.stet's laws about later changes and earlier starts.
+// The lemmas behind proved.stet's laws about single changes.
 
 part of proved
 
@@ -156,135 +156,6 @@ proof fn later_change_is_spared(
   }
 }
 
-proof fn extract_spares_a_change(
-  records: [Record],
-  before: Dimension,
-  after: Dimension,
-  outcome: Outcome,
-  natural_key: Text,
-  date: Date,
-  name: Text,
-) {
-  spec earlier = before.versions_of(natural_key)
-  spec now = after.versions_of(natural_key)
-
-  require splitter.is_extract_applied(records, before, after, outcome)
-  require every record in records { record.date < date }
-  require rules.changes_on(earlier, date, name)
-
-  claim rules.changes_on(now, date, name)
-  claim rules.keeps_values_from(date, name, earlier, now)
-
-  prove rules.keeps_history(records, earlier, now)
-  prove every day: Date {
-    every value: Text? {
-      if date <= day and rules.has_value_on(earlier, day, name, value) {
-        rules.has_value_on(now, day, name, value)
-      }
-    }
-  } by {
-    an_extract_undoes_nothing(records, before, after, outcome, natural_key, name, day, value)
-  }
-
-  no_other_value_appears(date, name, earlier, now)
-}
-
-proof fn start_spares_a_change(
-  member: Text,
-  first_day: Date,
-  before: Dimension,
-  after: Dimension,
-  outcome: Outcome,
-  natural_key: Text,
-  date: Date,
-  name: Text,
-) {
-  spec earlier = before.versions_of(natural_key)
-  spec now = after.versions_of(natural_key)
-
-  require splitter.is_started(member, first_day, before, after, outcome)
-  require rules.changes_on(earlier, date, name)
-
-  claim rules.changes_on(now, date, name)
-  claim rules.keeps_values_from(date, name, earlier, now)
-
-  if natural_key == member and not rules.covers(earlier, first_day) {
-    // A version that moves back is the only one, and shows no change.
-    prove not rules.can_move_back(earlier[0])
-    front_spares_a_change(before.next_key, first_day, earlier, now, date, name)
-  }
-}
-
-proof fn start_covers_its_date(
-  natural_key: Text,
-  date: Date,
-  before: Dimension,
-  after: Dimension,
-  outcome: Outcome,
-) {
-  require splitter.is_started(natural_key, date, before, after, outcome)
-  claim after.versions_of(natural_key).size > 0
-    and after.versions_of(natural_key)[0].valid_from <= date
-  claim every name: Text { after.facts_of(name) == before.facts_of(name) }
-
-  if before.versions_of(natural_key).size > 0 {
-    lemmas.every_day_is_covered_from_the_first(before.versions_of(natural_key), date)
-  }
-}
-
-proof fn front_spares_a_change(
-  key: SurrogateKey,
-  first_day: Date,
-  before: [Row],
-  after: [Row],
-  date: Date,
-  name: Text,
-) {
-  require rules.is_unbroken(before) and rules.is_unbroken(after)
-  require rules.has_one_in_front(key, first_day, before, after)
-  require rules.changes_on(before, date, name)
-  claim rules.changes_on(after, date, name)
-  claim rules.keeps_values_from(date, name, before, after)
-
-  lemmas.unbroken_rows_never_overlap(before)
-  prove every i in 0..before.size {
-    rules.changes_at(after, i + 1, name) == rules.changes_at(before, i, name)
-  }
-
-  same_tails(before, 0, after, 1, name)
-}
-
-// Each day has just one value, so if the old ones are all still there, there's no other.
-proof fn no_other_value_appears(date: Date, name: Text, before: [Row], after: [Row]) {
-  require rules.is_unbroken(before) and rules.is_unbroken(after)
-  require rules.changes_on(before, date, name)
-  require every day: Date {
-    every value: Text? {
-      if date <= day and rules.has_value_on(before, day, name, value) {
-        rules.has_value_on(after, day, name, value)
-      }
-    }
-  }
-
-  claim rules.keeps_values_from(date, name, before, after)
-
-  lemmas.unbroken_rows_never_overlap(before)
-  lemmas.unbroken_rows_never_overlap(after)
-  prove every day: Date {
-    every value: Text? {
-      if date <= day and rules.has_value_on(after, day, name, value) {
-        rules.has_value_on(before, day, name, value)
-      }
-    }
-  } by {
-    lemmas.every_day_is_covered_from_the_first(before, day)
-    if before.first_where(row => rules.is_true_on(row, day)) is some(was) {
-      prove rules.has_value_on(before, day, name, was.attributes.get(name))
-      prove rules.has_value_on(after, day, name, was.attributes.get(name))
-    }
-  }
-}
-
 proof fn later_values_stay(
   first: Int,
   correction: Change,
@@ -306,78 +177,5 @@ proof fn later_values_stay(
     // The correction is carried no further than the version that has the later change.
     prove every i in stop..before.size { not rules.is_steady(before, first, i, name) }
     same_tails(before, stop, after, stop + added, name)
-  }
-}
-
-proof fn same_tails(a: [Row], a_start: Int, b: [Row], b_start: Int, name: Text) {
-  require rules.is_unbroken(a) and rules.is_unbroken(b)
-  require 0 <= a_start < a.size and 0 <= b_start and a.size - a_start == b.size - b_start
-  require every i in a_start..a.size {
-    b[i - a_start + b_start].valid_from == a[i].valid_from
-      and b[i - a_start + b_start].valid_to == a[i].valid_to
-      and b[i - a_start + b_start].attributes.get(name) == a[i].attributes.get(name)
-  }
-
-  claim rules.keeps_values_from(a[a_start].valid_from, name, a, b)
-
-  lemmas.unbroken_rows_never_overlap(a)
-  lemmas.unbroken_rows_never_overlap(b)
-  prove every i in b_start..b.size {
-    a[i - b_start + a_start].valid_from == b[i].valid_from
-      and a[i - b_start + a_start].valid_to == b[i].valid_to
-      and a[i - b_start + a_start].attributes.get(name) == b[i].attributes.get(name)
-  }
-}
-
-proof fn kept_values_add_up(date: Date, name: Text, a: [Row], b: [Row], c: [Row]) {
-  require rules.keeps_values_from(date, name, a, b) and rules.keeps_values_from(date, name, b, c)
-  claim rules.keeps_values_from(date, name, a, c)
-}
-
-proof fn kept_value_is_on_its_date(
-  date: Date,
-  name: Text,
-  value: Text?,
-  before: [Row],
-  after: [Row],
-) {
-  require rules.keeps_values_from(date, name, before, after)
-    and rules.has_value_on(before, date, name, value)
-  claim rules.has_value_on(after, date, name, value)
-}
-
-proof fn value_is_spared(
-  records: [Record],
-  natural_key: Text,
-  before: [Row],
-  after: [Row],
-  name: Text,
-  day: Date,
-  value: Text?,
-) {
-  require rules.is_unbroken(before) and rules.is_unbroken(after)
-  require rules.all_belong_to(natural_key, after) and rules.keeps_history(records, before, after)
-  require rules.has_value_on(before, day, name, value)
-  require every record in records {
-    if record.natural_key == natural_key and record.values.has(name) and record.date <= day {
-      any date: Date {
-        record.date < date <= day and rules.changes_on(before, date, name)
-      }
-    }
-  }
-
-  claim rules.has_value_on(after, day, name, value)
-
-  lemmas.unbroken_rows_never_overlap(before)
-  lemmas.unbroken_rows_never_overlap(after)
-  if after.find_last_where(row => row.valid_from <= day) is some(at) {
-    prove rules.is_true_on(after[at], day)
-
-    // Versions are only ever cut, so the one that covers the day lies inside the one that did.
-    prove every was in before {
-      was.valid_from > day or was.valid_from <= after[at].valid_from
-    }
-
-    prove not rules.is_given(records, before, after[at], name)
   }
 }
