@@ -308,15 +308,9 @@ pub spec fn lists(rows: [Row], row: Row) -> Bool {
 // No fact is lost, and the list has just those whose keys are different, once each.
 pub spec fn reports_facts(reassigned: [Reassignment], before: [Fact], after: [Fact]) -> Bool {
   opaque
-  after.size == before.size
+  lists_moves(reassigned, before, after)
     and reassigned.all_distinct(move => move.fact)
-    and (every i, was in before {
-      after[i] == Fact { ..was, key: after[i].key }
-        and (after[i].key == was.key or reassigned.has(move_of(was, after[i])))
-    })
-    and every move in reassigned {
-      move.from != move.to and any i in 0..before.size { move == move_of(before[i], after[i]) }
-    }
+    and every move in reassigned { is_made(move, before, after) }
 }
 
 // The facts are the same but for their keys, and each whose key is different is in the list.
