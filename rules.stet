@@ -1,4 +1,7 @@
 // The terms that the claims are written in. None of this is compiled.
+//
+// Some look like copies of the code, as `is_true_on` does of `Row.covers`. They mustn't call it or
+// be merged with it, since one slip would then change both the code and what judges it.
 
 import time { Date }
 import ./rows { Change, Fact, FactId, Outcome, Reassignment, Record, Row, SurrogateKey }

@@ -1,5 +1,6 @@
 // Compares an extract with a slow model, which sends each record's differences as a single change
-// and then looks at what's different.
+// and then looks at what's different. It has its own ways to merge, compare and judge records,
+// since a slip in one that it shared with the package would go unseen.
 
 import splitter {
   Change, Dimension, Fact, FactId, Fault, Outcome, Reassignment, Record, Refusal, Row,

@@ -85,6 +85,7 @@ fn is_sound(row: Row, rows: [Row], days: [Date]) -> Bool {
     and days.all(date => date < row.valid_from or own.count(other => covers(other, date)) == 1)
 }
 
+// This isn't `Row.covers`, so that a slip there can't change what's expected too.
 fn covers(row: Row, date: Date) -> Bool {
   row.valid_from <= date and (row.valid_to.map(end => date < end) else true)
 }
