@@ -13,7 +13,8 @@ import ./tails
 
 pub type Draft {
   // The position of the version that covers the earliest record. Those before it can't change.
-  pub readonly start: Size,
+  // Only the proofs keep it, since there may be a million drafts and `rows[0]` shows where it is.
+  pub readonly start: ProofOnly<Size>,
   // The member's versions from `start` on, as they were before the extract. A new member has none.
   pub readonly original: List<Row>,
   // How many of those have been put in `rows`.
@@ -44,7 +45,7 @@ pub fn Draft.new(start: Size, take original: List<Row>) -> Draft {
   claim identical(result.rows, (old original).first_items(1))
 
   rows = copy original.first_items(1)
-  Draft { start, original, reached: rows.size, rows }
+  Draft { start: proof_only(start), original, reached: rows.size, rows }
 }
 
 // Takes the next record by date. Returns true if that started a version, which has `new_key`.

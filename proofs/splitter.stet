@@ -99,7 +99,8 @@ spec fn are_needed(dimension: Dimension, entries: [Entry], drafts: Map<Text, Dra
 // The finished draft gives its member a whole history.
 spec fn Dimension.is_completed_by(self, natural_key: Text, finished: Draft) -> Bool {
   versions = @versions_of(natural_key)
-  tails.can_splice(finished.start, finished.rows, versions)
+  finished.rows.size > 0
+    and tails.can_splice(finished.start, finished.rows, versions)
     and rules.all_belong_to(natural_key, tails.spliced(finished.start, finished.rows, versions))
 }
 

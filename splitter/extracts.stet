@@ -202,7 +202,10 @@ fn Dimension.replace_versions(edit self, natural_key: Str, take finished: Draft)
   claim keeps_others(natural_key, old self, self) and @next_key == old @next_key
 
   outcome = if edit @histories.get(natural_key) is some(history) {
-    start = finished.start
+    proof tails.tail_begins_at_start(finished.start, finished.rows, earlier)
+    start = history.position_on(finished.rows[0].valid_from)
+      else panic("a draft begins on the first day of one of its member's versions")
+    prove start == finished.start
     history.replace_tail(start, finished.into_rows())
   } else {
     @histories[natural_key] = History.of_unbroken(finished.rows)
