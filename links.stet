@@ -41,12 +41,8 @@ pub fn Links.move_all(
     @groups.owner_of(id) == if moving.has(id) { some(to) } else { (old @groups).owner_of(id) }
   }
 
-  for at, event in moving {
+  for event in moving {
     invariant @groups.joins(versions, events)
-    invariant every id: Id<Event> {
-      @groups.owner_of(id)
-        == if moving[..at].has(id) { some(to) } else { (old @groups).owner_of(id) }
-    }
 
     @groups.put(to, event)
   }

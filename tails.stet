@@ -42,8 +42,6 @@ pub proof fn splicing_replaces_just_the_tail(start: Int, tail: [Row], versions: 
 pub proof fn tail_begins_at_start(start: Int, tail: [Row], versions: [Row]) {
   require rules.is_unbroken(versions) and can_splice(start, tail, versions) and tail.size > 0
   claim start < versions.size and rules.is_true_on(versions[start], tail[0].valid_from)
-
-  splicing_replaces_just_the_tail(start, tail, versions)
 }
 
 pub proof fn later_versions_are_in_the_tail(start: Int, tail: [Row], versions: [Row], i: Int) {

@@ -429,6 +429,7 @@ proof fn splice_forgets_no_change(start: Int, original: [Row], rows: [Row], befo
     }
   } by {
     if j < start {
+      // A version before the tail is where it was, and so is the one before it.
       prove i == j
     } else if j == start {
       prove i == start
@@ -463,6 +464,4 @@ proof fn splice_has_the_records(
   prove every record in taken {
     if rules.is_true_in(record, before) { rules.is_true_in(record, original) }
   }
-
-  prove every row in rows { rules.lists(after, row) }
 }

@@ -255,8 +255,6 @@ proof fn loose_moves_are_all(
   require every id: Id<Event> { loose.has(id) or after.key_of(id) == before.key_of(id) }
   require rules.reports_facts(moves, before.facts_for(loose), after.facts_for(loose))
   claim rules.reports_facts(moves, before.facts(), after.facts())
-
-  prove every id in loose { before.events.ids().has(id) }
 }
 
 // The facts are the same but for their keys.

@@ -357,7 +357,6 @@ proof fn draft_can_replace(
 
   keys_are_owned(now)
   prove identical(now.versions_of(natural_key), before.versions_of(natural_key))
-  prove every row in now.versions_of(natural_key) { now.is_free_for(natural_key, row.key) }
   prove every name: Text {
     every row in now.versions_of(name) {
       rules.has_key(before.versions_of(name), row.key)
@@ -614,7 +613,6 @@ proof fn drafted_member_keeps_history(
   claim has_entries_and_keeps_history(natural_key, records, entries, before, after, may_split)
 
   draft.splicing_keeps_history(finished, before)
-  prove every record in finished.taken { has_values_from(records, record) }
   equal_rows_keep_history(finished.taken, records, before, drafted, after)
   if not may_split and before.size > 0 {
     prove every was in before {
